@@ -1,0 +1,51 @@
+// Divides an image into square tiles. Those at the right and the bottom may be partial.
+
+import ./scans { Side }
+
+// At 200 dots to the inch, a tile is 2 mm across.
+pub const tile_size = 16
+
+// An image's size in pixels. Its tiles are numbered in rows from the top left.
+pub data Grid { width: Side, height: Side }
+
+// The pixels whose x is in left..right and whose y is in top..bottom.
+pub data Tile { left: u16, right: u16, top: u16, bottom: u16 }
+  where left < right <= left + tile_size, top < bottom <= top + tile_size
+
+pub fn Grid.columns(self) -> Int { (@width + tile_size - 1) / tile_size }
+
+pub fn Grid.rows(self) -> Int { (@height + tile_size - 1) / tile_size }
+
+pub fn Grid.tile_count(self) -> Int { @columns() * @rows() }
+
+pub fn Grid.tile(self, column: Int, row: Int) -> Tile {
+  require 0 <= column < @columns(), 0 <= row < @rows()
+
+  // No tile reaches outside the image.
+  claim result.right <= @width and result.bottom <= @height
+  claim never panics
+
+  Tile {
+    left: u16(column * tile_size),
+    right: u16(min((column + 1) * tile_size, @width)),
+    top: u16(row * tile_size),
+    bottom: u16(min((row + 1) * tile_size, @height)),
+  }
+}
+
+pub fn Tile.width(self) -> Int { Int(@right) - Int(@left) }
+
+pub fn Tile.height(self) -> Int { Int(@bottom) - Int(@top) }
+
+spec fn Tile.has(self, x: Int, y: Int) -> Bool { @left <= x < @right and @top <= y < @bottom }
+
+pub proof fn each_pixel_is_in_one_tile(grid: Grid, x: Int, y: Int) {
+  require 0 <= x < grid.width, 0 <= y < grid.height
+
+  claim x / tile_size < grid.columns() and y / tile_size < grid.rows()
+  claim every row in 0..grid.rows() {
+    every column in 0..grid.columns() {
+      grid.tile(column, row).has(x, y) == (column == x / tile_size and row == y / tile_size)
+    }
+  }
+}
