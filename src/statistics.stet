@@ -1,0 +1,52 @@
+// Each tile's mean, spread and edge direction.
+
+import ./scans { Scan }
+import ./sums { Sums }
+import ./tiling { Grid }
+
+// A gray level or an angle in degrees.
+pub type Amount = F64 where 0.0 <= it < 256.0
+
+// `spread` is the standard deviation of the gray levels. `direction` is the way that the tile's
+// edges run, from 0 to 180 degrees counterclockwise of level. It's none if they don't agree.
+pub data Statistics { mean: Amount, spread: Amount, direction: Amount? }
+
+// How well a tile's edges have to agree to have a direction, where 1 is exactly parallel.
+const min_coherence = 0.8
+
+pub fn grid_of(scan: Scan) -> Grid { Grid { width: scan.width, height: scan.height } }
+
+// Returns the statistics of each tile, in order.
+pub fn measure(scan: Scan) -> List<Statistics> {
+  grid = grid_of(scan)
+  tile_sums = sums.plain_tile_sums(scan)
+  var tiles = List<Statistics>()
+  for row in 0..grid.rows() {
+    for column in 0..grid.columns() {
+      tile = grid.tile(column, row)
+      tiles.push(from_sums(tile_sums[tiles.size], tile.width() * tile.height()))
+    }
+  }
+
+  tiles
+}
+
+fn from_sums(totals: Sums, pixel_count: Int) -> Statistics {
+  // This is subtracted in integers, so a flat tile's spread is exactly 0.
+  scaled_variance = pixel_count * totals.squares - totals.gray * totals.gray
+  Statistics {
+    mean: F64(totals.gray) / F64(pixel_count),
+    spread: F64(scaled_variance).sqrt() / F64(pixel_count),
+    direction: edge_direction(totals),
+  }
+}
+
+// The sums of the gradients' products make a structure tensor. Read as a vector, it points at twice
+// the edges' angle, and its length is the part of their energy that agrees.
+fn edge_direction(totals: Sums) -> Amount? {
+  (cosine, sine) = (F64(totals.yy - totals.xx), F64(2 * totals.xy))
+  energy = F64(totals.xx + totals.yy)
+  if (cosine * cosine + sine * sine).sqrt() <= min_coherence * energy { return none }
+  degrees = sine.atan2(cosine).to_degrees() / 2.0
+  if degrees < 0.0 { degrees + 180.0 } else { degrees }
+}
