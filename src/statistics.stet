@@ -19,12 +19,12 @@ pub fn grid_of(scan: Scan) -> Grid { Grid { width: scan.width, height: scan.heig
 // Returns the statistics of each tile, in order.
 pub fn measure(scan: Scan) -> List<Statistics> {
   grid = grid_of(scan)
-  tile_sums = sums.plain_tile_sums(scan)
+  totals = sums.tile_sums(scan)
   var tiles = List<Statistics>()
   for row in 0..grid.rows() {
     for column in 0..grid.columns() {
       tile = grid.tile(column, row)
-      tiles.push(from_sums(tile_sums[tiles.size], tile.width() * tile.height()))
+      tiles.push(from_sums(totals[tiles.size], tile.width() * tile.height()))
     }
   }
 

@@ -1,5 +1,7 @@
 // The exact integer sums that a tile's statistics are worked out from.
 
+part running_sums
+
 import ./scans { Scan }
 import ./tiling { Grid, Tile }
 
