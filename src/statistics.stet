@@ -1,15 +1,32 @@
 // Each tile's mean, spread and edge direction.
 
+import ./halves { Amount, Half }
 import ./scans { Scan }
 import ./sums { Sums }
 import ./tiling { Grid }
 
-// A gray level or an angle in degrees.
-pub type Amount = F64 where 0.0 <= it < 256.0
-
 // `spread` is the standard deviation of the gray levels. `direction` is the way that the tile's
 // edges run, from 0 to 180 degrees counterclockwise of level. It's none if they don't agree.
 pub data Statistics { mean: Amount, spread: Amount, direction: Amount? }
+
+// The same, in 16-bit floats.
+pub data Stored { mean: Half, spread: Half, direction: Half? }
+
+pub fn Statistics.store(self) -> Stored {
+  Stored {
+    mean: halves.round_down(@mean),
+    spread: halves.round_down(@spread),
+    direction: @direction.map(degrees => halves.round_down(degrees)),
+  }
+}
+
+pub fn Stored.load(self) -> Statistics {
+  Statistics {
+    mean: halves.value(@mean),
+    spread: halves.value(@spread),
+    direction: @direction.map(bits => halves.value(bits)),
+  }
+}
 
 // How well a tile's edges have to agree to have a direction, where 1 is exactly parallel.
 const min_coherence = 0.8

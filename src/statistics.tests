@@ -55,3 +55,8 @@ test "the mean and the spread match their definitions" (width: u8, height: u8, g
     expect tiles[index].spread.is_near(variance.sqrt(), 1e-9)
   }
 }
+
+test "stored statistics keep 11 bits" {
+  expect Statistics { mean: 200.1, spread: 3.3, direction: 179.99 }.store().load()
+    == Statistics { mean: 200.0, spread: 3.298828125, direction: 179.875 }
+}
