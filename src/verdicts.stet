@@ -1,0 +1,61 @@
+// What a tile's statistics say about it. This is the only module that compares them with anything.
+
+import ./halves { Amount, Half, is_below, round_down }
+import ./statistics { Statistics }
+
+// Each is a 16-bit float. Tiles with a mean below `dark` are dark, and below `backdrop` they show
+// the scanner's black backing. Those with a spread below `flat` are flat. Edges that are within
+// `skew` degrees of level or upright are square.
+pub data Thresholds { dark: Half, backdrop: Half, flat: Half, skew: Half }
+  where halves.value(skew) < 45.0
+
+pub type Tilt = F64 where 0.125 <= it < 45.0
+
+pub const defaults = Thresholds {
+  dark: round_down(110.0),
+  backdrop: round_down(60.0),
+  flat: round_down(10.0),
+  skew: snap_tilt(2.0),
+}
+
+// How far a streak's edges may seem to tilt, in degrees, as a result of noise and print.
+const streak_tilt = 5.0
+
+// A tilt is used on both sides of 90 and below 180. 16-bit floats are an eighth apart there, so a
+// whole number of eighths gives the same tolerance every way.
+pub fn snap_tilt(degrees: Tilt) -> Half { round_down((degrees * 8.0).floor() / 8.0) }
+
+// The last two are edges that have been turned away from level or upright.
+pub type Edge = no_edge | level | upright | counterclockwise | clockwise
+
+// `edge` is judged by the threshold for skew, and `streak_edge` by the one for streaks.
+pub data Verdict { is_dark: Bool, is_backdrop: Bool, is_flat: Bool, edge: Edge, streak_edge: Edge }
+
+pub fn judge(tile: Statistics, thresholds: Thresholds) -> Verdict {
+  is_flat = is_below(tile.spread, thresholds.flat)
+  direction = if is_flat { none } else { tile.direction }
+  Verdict {
+    is_dark: is_below(tile.mean, thresholds.dark),
+    is_backdrop: is_below(tile.mean, thresholds.backdrop),
+    is_flat,
+    edge: edge_of(direction, halves.value(thresholds.skew)),
+    streak_edge: edge_of(direction, streak_tilt),
+  }
+}
+
+fn edge_of(direction: Amount?, tilt: Amount) -> Edge {
+  require tilt < 45.0
+
+  degrees = direction else return :no_edge
+  if is_below(degrees, round_down(tilt)) { return :level }
+  if is_below(degrees, round_down(45.0)) { return :counterclockwise }
+  if is_below(degrees, round_down(90.0 - tilt)) { return :clockwise }
+  if is_below(degrees, round_down(90.0 + tilt)) { return :upright }
+  if is_below(degrees, round_down(135.0)) { return :counterclockwise }
+  if is_below(degrees, round_down(180.0 - tilt)) { return :clockwise }
+  :level
+}
+
+pub proof fn storing_keeps_the_verdict(tile: Statistics, thresholds: Thresholds) {
+  claim judge(tile.store().load(), thresholds) == judge(tile, thresholds)
+}
