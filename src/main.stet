@@ -1,10 +1,12 @@
 import cli
 import io
+import ./samples { Sample }
 import ./scans { Scan }
 
 // Finds check scans that are too dark, streaked, skewed or missing a corner.
 type Command =
-  | scan(files: Files)  // examine scans
+  | scan(files: Files)              // examine scans
+  | sample(file: cli.File, Sample)  // draw a made-up check, as a new file
 
 type Files = List<cli.File> where it.size > 0
 
@@ -27,8 +29,7 @@ fn read_pixels(file: io.File, header: scans.Header) -> Scan {
   Scan { width: header.width, height: header.height, pixels }
 }
 
-fn main() -> u8 {
-  :scan(files) = cli.read<Command>("checkscan") catch e { return cli.report(e) }
+fn scan_files(files: [cli.File]) -> u8 {
   var exit_code: u8 = 0
   for file in files {
     scan = read_scan(file.path()) catch e {
@@ -41,4 +42,19 @@ fn main() -> u8 {
   }
 
   exit_code
+}
+
+fn run(command: Command) -> u8 {
+  match command {
+    :scan(files) => scan_files(files)
+    :sample(file, sample) => {
+      io.save_new(file.path(), sample.draw().encode())
+      0
+    }
+  }
+}
+
+fn main() -> u8 {
+  command = cli.read<Command>("checkscan") catch e { return cli.report(e) }
+  run(command) catch e { io.report(2, "checkscan: {e}") }
 }

@@ -1,5 +1,5 @@
 // These tests run the real main on a simulated machine.
-import server/scenarios { CommandResult, run_command, write_file }
+import server/scenarios { CommandResult, read_file, run_command, write_file }
 
 fn with_tool(scene: fn()) { scenarios.run(main, autostart: false, scene) }
 
@@ -19,5 +19,14 @@ test "a file whose header disagrees with its length is rejected" with scenarios 
 
       """
     expect run_command("scan short whole long") == CommandResult { exit_code: 2, stdout: expected }
+  })
+}
+
+test "a sample never overwrites a file" with scenarios {
+  with_tool(() => {
+    write_file("taken", "mine")
+    expect run_command("sample fresh --dpi 10") == CommandResult {}
+    expect run_command("sample taken --dpi 10").exit_code == 2
+    expect read_file("taken") == "mine"
   })
 }

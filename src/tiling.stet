@@ -49,3 +49,10 @@ pub proof fn each_pixel_is_in_one_tile(grid: Grid, x: Int, y: Int) {
     }
   }
 }
+
+pub table Corner | is_left: Bool | is_top: Bool | opposite: Corner | title: Str {
+  top_left       | true          | true         | :bottom_right    | "top left"
+  top_right      | false         | true         | :bottom_left     | "top right"
+  bottom_left    | true          | false        | :top_right       | "bottom left"
+  bottom_right   | false         | false        | :top_left        | "bottom right"
+}
