@@ -41,7 +41,7 @@ pub fn measure(scan: Scan) -> List<Statistics> {
   for row in 0..grid.rows() {
     for column in 0..grid.columns() {
       tile = grid.tile(column, row)
-      tiles.push(from_sums(totals[tiles.size], tile.width() * tile.height()))
+      tiles.push(from_sums(totals[tiles.size], tile.area()))
     }
   }
 

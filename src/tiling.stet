@@ -37,6 +37,8 @@ pub fn Tile.width(self) -> Int { Int(@right) - Int(@left) }
 
 pub fn Tile.height(self) -> Int { Int(@bottom) - Int(@top) }
 
+pub fn Tile.area(self) -> Int { @width() * @height() }
+
 spec fn Tile.has(self, x: Int, y: Int) -> Bool { @left <= x < @right and @top <= y < @bottom }
 
 pub proof fn each_pixel_is_in_one_tile(grid: Grid, x: Int, y: Int) {

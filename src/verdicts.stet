@@ -59,3 +59,7 @@ fn edge_of(direction: Amount?, tilt: Amount) -> Edge {
 pub proof fn storing_keeps_the_verdict(tile: Statistics, thresholds: Thresholds) {
   claim judge(tile.store().load(), thresholds) == judge(tile, thresholds)
 }
+
+pub fn judge_all(tiles: [Statistics], thresholds: Thresholds) -> List<Verdict> {
+  tiles.map(tile => judge(tile, thresholds))
+}

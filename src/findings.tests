@@ -1,0 +1,56 @@
+import ./samples { Sample }
+import ./statistics
+import ./verdicts
+
+// Makes a check from a picture, which has a character for each tile.
+fn check_from(picture: [Str]) -> JudgedCheck {
+  grid = Grid { width: 16 * picture[0].size, height: 16 * picture.size }
+  JudgedCheck { grid, verdicts: picture.join("").bytes.map(symbol => verdict_for(symbol)) }
+}
+
+// `.` is paper, `d` is dark paper and `#` is backdrop. `x` is print with no direction. `-` and `|`
+// are square edges, and `/` and `c` are ones that are turned counterclockwise and clockwise.
+fn verdict_for(symbol: u8) -> Verdict {
+  edge: verdicts.Edge = match symbol {
+    '-' => :level
+    '|' => :upright
+    '/' => :counterclockwise
+    'c' => :clockwise
+    else => :no_edge
+  }
+
+  Verdict {
+    is_dark: symbol is 'd' | '#',
+    is_backdrop: symbol == '#',
+    is_flat: symbol is '.' | 'd' | '#',
+    edge,
+    streak_edge: edge,
+  }
+}
+
+fn JudgedCheck.flaws(self) -> List<Flaw> { @findings().map(finding => finding.flaw) }
+
+fn flaws_of(sample: Sample) -> List<Flaw> {
+  scan = sample.draw()
+  judged = verdicts.judge_all(statistics.measure(scan), verdicts.defaults)
+  JudgedCheck { grid: statistics.grid_of(scan), verdicts: judged }.flaws()
+}
+
+test "a clean sample has no findings" { expect flaws_of(Sample { dpi: 100 }) == [] }
+
+test "a dim sample is too dark" {
+  expect flaws_of(Sample { paper: each(u8(20), 90), dpi: 100 }) == [:too_dark]
+}
+
+test "a check is too dark once half of it is" {
+  expect check_from(["d.", ".."]).findings() == []
+  expect check_from(["d.", ".d"]).findings() == [
+    Finding { flaw: :too_dark, tiles: [Place { row: 0, column: 0 }, Place { row: 1, column: 1 }] },
+  ]
+}
+
+test "a partial tile counts by its area" {
+  grid = Grid { width: 17, height: 16 }
+  expect JudgedCheck { ..check_from([".d"]), grid }.flaws() == []
+  expect JudgedCheck { ..check_from(["d."]), grid }.flaws() == [:too_dark]
+}

@@ -1,0 +1,97 @@
+// What a clerk reads, and the exit code that goes with it.
+
+import printf
+import ./findings { Finding, Flaw, Place }
+import ./halves { value }
+import ./verdicts { Thresholds }
+
+pub type Outcome = examined(List<Finding>) | rejected(Text)
+
+spec fn is_usable(outcome: Outcome) -> Bool { outcome is :examined(found) and found.size == 0 }
+
+pub data Tally { usable: Size = 0, unusable: Size = 0, rejected: Size = 0 }
+
+pub fn Tally.add(edit self, outcome: Outcome) {
+  // One file that's flawed or rejected holds the batch back, whatever comes after it.
+  claim (@exit_code() == 0) == ((old self).exit_code() == 0 and is_usable(outcome))
+
+  match outcome {
+    :examined(found) => if found.is_empty() { @usable += 1 } else { @unusable += 1 }
+    :rejected(_) => @rejected += 1
+  }
+}
+
+pub fn Tally.exit_code(self) -> u8 {
+  if @rejected > 0 { 2 } else if @unusable > 0 { 1 } else { 0 }
+}
+
+pub fn Tally.summary(self) -> Text {
+  "{@usable} usable, {@unusable} unusable, {@rejected} rejected"
+}
+
+pub fn heading(thresholds: Thresholds) -> Text {
+  Thresholds { dark, backdrop, flat, skew } = thresholds
+  "thresholds: dark {value(dark)}, backdrop {value(backdrop)}, flat {value(flat)}, skew {value(skew)}"
+}
+
+// Returns the lines about one file. Its name can't add lines of its own.
+pub fn describe(name: Str, outcome: Outcome, is_brief: Bool) -> Text {
+  var lines = List<Text>()
+  match outcome {
+    :rejected(reason) => lines.push("{name}: rejected: {reason}")
+    :examined(found) => {
+      lines.push("{name}: {if found.is_empty() { "usable" } else { "unusable" }}")
+      for finding in found {
+        lines.push("  {title(finding.flaw)} ({finding.tiles.size.with_noun("tile", "tiles")})")
+        if not is_brief { lines.append(tile_lines(finding.tiles)) }
+      }
+    }
+  }
+
+  lines.map(line => printf.replace_control_chars(line)).join("\n")
+}
+
+fn title(flaw: Flaw) -> Text {
+  match flaw {
+    :too_dark => "too dark"
+  }
+}
+
+data Span { first: Int, last: Int }
+
+fn Span.label(self) -> Text {
+  if @first == @last { "{@first}" } else { "{@first}-{@last}" }
+}
+
+// Neighboring rows that have the same columns share a line.
+fn tile_lines(tiles: [Place]) -> List<Text> {
+  var bands = List<(Span, List<Span>)>()
+  for in_row in tiles.chunks_by(place => place.row) {
+    (row, columns) = (in_row[0].row, column_spans(in_row))
+    if edit bands.last() is some(band) and band.0.last == row - 1 and band.1 == columns {
+      band.0.last = row
+    } else {
+      bands.push((Span { first: row, last: row }, columns))
+    }
+  }
+
+  bands.map(((rows, columns)) => "    {listed("row", [rows])}: {listed("column", columns)}")
+}
+
+fn column_spans(in_row: [Place]) -> List<Span> {
+  var spans = List<Span>()
+  for place in in_row {
+    if edit spans.last() is some(span) and span.last == place.column - 1 {
+      span.last = place.column
+    } else {
+      spans.push(Span { first: place.column, last: place.column })
+    }
+  }
+
+  spans
+}
+
+fn listed(noun: Str, spans: [Span]) -> Text {
+  is_one = spans is [only] and only.first == only.last
+  "{noun}{if is_one { "" } else { "s" }} {spans.map(span => span.label()).join(", ")}"
+}

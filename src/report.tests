@@ -1,0 +1,12 @@
+test "tiles are listed as ranges, and like rows are joined" {
+  places = [(0, 0), (0, 1), (0, 3), (1, 0), (1, 1), (1, 3), (2, 5), (4, 5)]
+  tiles = places.map(((row, column)) => Place { row, column })
+  outcome = Outcome.examined([Finding { flaw: :too_dark, tiles }])
+  expect describe("a", outcome, is_brief: true) == "a: unusable\n  too dark (8 tiles)"
+  expect describe("a", outcome, is_brief: false).lines()[2..]
+    == ["    rows 0-1: columns 0-1, 3", "    row 2: column 5", "    row 4: column 5"]
+}
+
+test "a file's name can't forge a line" {
+  expect describe("a: usable\nb", :rejected("bad"), is_brief: false).lines().size == 1
+}
