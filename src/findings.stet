@@ -2,12 +2,15 @@
 // gets the same verdicts gets the same findings.
 
 import ./tiling { Grid }
-import ./verdicts { Verdict }
+import ./verdicts { Edge, Verdict }
 
 pub data JudgedCheck { grid: Grid, verdicts: List<Verdict> }
   where verdicts.size == grid.tile_count()
 
-pub type Flaw = | too_dark
+// The way that a line of tiles runs.
+pub type Axis = across | down
+
+pub type Flaw = too_dark | streaked(Axis)
 
 // A tile's place in the grid, counted from 0 at the top left.
 pub data Place { row: Int, column: Int }
@@ -18,6 +21,11 @@ pub data Finding { flaw: Flaw, tiles: List<Place> }
 pub fn JudgedCheck.findings(self) -> List<Finding> {
   var findings = List<Finding>()
   if @darkness() is some(finding) { findings.push(finding) }
+  for axis in Axis.all {
+    tiles = @streak_tiles(axis)
+    if not tiles.is_empty() { findings.push(Finding { flaw: :streaked(axis), tiles }) }
+  }
+
   findings
 }
 
@@ -42,4 +50,55 @@ fn JudgedCheck.darkness(self) -> Finding? {
   tiles = @tiles_where(place => @at(place).is_dark)
   area = tiles.sum(place => @grid.tile(place.column, place.row).area())
   if 2 * area >= @grid.width * @grid.height { Finding { flaw: :too_dark, tiles } } else { none }
+}
+
+// Returns how many lines of tiles run this way, and how long each is.
+fn Axis.lines_in(self, grid: Grid) -> (Int, Int) {
+  if self is :across { (grid.rows(), grid.columns()) } else { (grid.columns(), grid.rows()) }
+}
+
+fn Axis.place(self, line: Int, step: Int) -> Place {
+  if self is :across {
+    Place { row: line, column: step }
+  } else {
+    Place { row: step, column: line }
+  }
+}
+
+fn JudgedCheck.streak_tiles(self, axis: Axis) -> List<Place> {
+  (line_count, length) = axis.lines_in(@grid)
+  interiors = List.filled_by(length, step => @interior(axis, step))
+  is_streaked = List.filled_by(line_count, line => @is_streak(axis, line, interiors))
+  @tiles_where(place => is_streaked[if axis is :across { place.row } else { place.column }])
+}
+
+// The lines that are strictly between `first` and `last` are clear of the paper's own edges, which
+// would look like streaks.
+data Interior { first: Int, last: Int }
+
+fn JudgedCheck.interior(self, axis: Axis, step: Int) -> Interior {
+  (line_count, _) = axis.lines_in(@grid)
+  var first = 0, last = line_count - 1
+  while first < last and @at(axis.place(first, step)).is_backdrop { first += 1 }
+  while first < last and @at(axis.place(last, step)).is_backdrop { last -= 1 }
+  Interior { first, last }
+}
+
+// Dirt on the sensor marks a line from one side of the scan to the other, while print stops at the
+// margins. So one tile of blank paper clears a line. Print hides a streak's direction where they
+// cross, so only a quarter of the tiles have to show that.
+fn JudgedCheck.is_streak(self, axis: Axis, line: Int, interiors: [Interior]) -> Bool {
+  along: Edge = if axis is :across { :level } else { :upright }
+  var on_paper = 0, aligned = 0
+  for step, interior in interiors {
+    if not (interior.first < line < interior.last) { continue }
+    tile = @at(axis.place(line, step))
+    if tile.is_flat and not tile.is_backdrop { return false }
+    on_paper += 1
+
+    // A flat tile here is inside a streak that's thicker than a tile.
+    if tile.streak_edge == along or tile.is_flat { aligned += 1 }
+  }
+
+  2 * on_paper >= interiors.size and 4 * aligned >= interiors.size
 }

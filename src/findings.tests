@@ -54,3 +54,25 @@ test "a partial tile counts by its area" {
   expect JudgedCheck { ..check_from([".d"]), grid }.flaws() == []
   expect JudgedCheck { ..check_from(["d."]), grid }.flaws() == [:too_dark]
 }
+
+test "a streak runs from side to side, either way" {
+  expect check_from(["...", "---", "..."]).findings() == [
+    Finding {
+      flaw: :streaked(:across),
+      tiles: List.filled_by(3, column => Place { row: 1, column }),
+    },
+  ]
+  expect check_from([".|..", ".x..", ".|.."]).flaws() == [:streaked(:down)]
+  expect check_from(["....", "####", "...."]).flaws() == [:streaked(:across)]
+}
+
+test "print and the paper's own edge aren't streaks" {
+  expect check_from([".....", "----.", "....."]).flaws() == []
+  expect check_from([".....", "xxxx-", "....."]).flaws() == []
+  expect check_from(["-----", ".....", "-----"]).flaws() == []
+  expect check_from(["#######", "-------", ".......", "......."]).streak_tiles(:across) == []
+}
+
+test "a sample's streak is found on blank paper, through print and between two tiles" {
+  expect flaws_of(Sample { streak: [each(u16(90), 247, 191)], dpi: 100 }) == [:streaked(:across)]
+}

@@ -54,6 +54,7 @@ pub fn describe(name: Str, outcome: Outcome, is_brief: Bool) -> Text {
 fn title(flaw: Flaw) -> Text {
   match flaw {
     :too_dark => "too dark"
+    :streaked(axis) => "streaked {axis.name}"
   }
 }
 
