@@ -10,7 +10,9 @@ pub data JudgedCheck { grid: Grid, verdicts: List<Verdict> }
 // The way that a line of tiles runs.
 pub type Axis = across | down
 
-pub type Flaw = too_dark | streaked(Axis)
+pub type Turn = counterclockwise | clockwise
+
+pub type Flaw = too_dark | streaked(Axis) | skewed(Turn)
 
 // A tile's place in the grid, counted from 0 at the top left.
 pub data Place { row: Int, column: Int }
@@ -21,11 +23,16 @@ pub data Finding { flaw: Flaw, tiles: List<Place> }
 pub fn JudgedCheck.findings(self) -> List<Finding> {
   var findings = List<Finding>()
   if @darkness() is some(finding) { findings.push(finding) }
+  var in_streaks = Set<Place>()
   for axis in Axis.all {
     tiles = @streak_tiles(axis)
+    in_streaks.extend(tiles)
     if not tiles.is_empty() { findings.push(Finding { flaw: :streaked(axis), tiles }) }
   }
 
+  // A streak is square to the sensor however the paper lies, so it has no say in the skew.
+  printed = @tiles_where(place => not @at(place).is_flat and not in_streaks.has(place))
+  if @skew(printed, tile => tile.edge) is some(finding) { findings.push(finding) }
   findings
 }
 
@@ -101,4 +108,19 @@ fn JudgedCheck.is_streak(self, axis: Axis, line: Int, interiors: [Interior]) -> 
   }
 
   2 * on_paper >= interiors.size and 4 * aligned >= interiors.size
+}
+
+// A check is skewed if most of its straight edges are turned the same way, and there are enough of
+// those to reach halfway along it, so that one stroke of a pen can't decide.
+fn JudgedCheck.skew(self, printed: [Place], edge_of: fn(Verdict) -> Edge) -> Finding? {
+  straight = printed.filter(place => edge_of(@at(place)) != :no_edge)
+  for turn in Turn.all {
+    turned: Edge = if turn is :clockwise { :clockwise } else { :counterclockwise }
+    tiles = straight.filter(place => edge_of(@at(place)) == turned)
+    if 2 * tiles.size > straight.size and 2 * tiles.size >= max(@grid.columns(), @grid.rows()) {
+      return Finding { flaw: :skewed(turn), tiles }
+    }
+  }
+
+  none
 }

@@ -76,3 +76,28 @@ test "print and the paper's own edge aren't streaks" {
 test "a sample's streak is found on blank paper, through print and between two tiles" {
   expect flaws_of(Sample { streak: [each(u16(90), 247, 191)], dpi: 100 }) == [:streaked(:across)]
 }
+
+test "a check is skewed when most of its edges are turned one way" {
+  expect check_from(["....", "//-.", "...."]).findings() == [
+    Finding {
+      flaw: :skewed(:counterclockwise),
+      tiles: [Place { row: 1, column: 0 }, Place { row: 1, column: 1 }],
+    },
+  ]
+  expect check_from(["....", "ccx.", "...."]).flaws() == [:skewed(:clockwise)]
+}
+
+test "a tie, edges that disagree and a single stroke aren't skew" {
+  expect check_from([each("//-|", "//cc", "/..."), "....", "...."]).flaws() == []
+}
+
+test "a streak doesn't outvote the skew" {
+  expect check_from(["....", "----", "//..", "...."]).flaws()
+    == [:streaked(:across), :skewed(:counterclockwise)]
+}
+
+test "a sample is skewed once it's turned past two degrees" {
+  expect flaws_of(Sample { turn: 1.7, dpi: 100 }) == []
+  expect flaws_of(Sample { turn: 2.3, dpi: 100 }) == [:skewed(:counterclockwise)]
+  expect flaws_of(Sample { turn: -8.0, dpi: 100 }) == [:skewed(:clockwise)]
+}

@@ -55,6 +55,7 @@ fn title(flaw: Flaw) -> Text {
   match flaw {
     :too_dark => "too dark"
     :streaked(axis) => "streaked {axis.name}"
+    :skewed(turn) => "skewed {turn.name}"
   }
 }
 
