@@ -1,7 +1,7 @@
 // A check's findings, from its tiles' verdicts. No statistic reaches this module, so a review that
 // gets the same verdicts gets the same findings.
 
-import ./tiling { Grid }
+import ./tiling { Corner, Grid, tile_size }
 import ./verdicts { Edge, Verdict }
 
 pub data JudgedCheck { grid: Grid, verdicts: List<Verdict> }
@@ -12,7 +12,7 @@ pub type Axis = across | down
 
 pub type Turn = counterclockwise | clockwise
 
-pub type Flaw = too_dark | streaked(Axis) | skewed(Turn)
+pub type Flaw = too_dark | streaked(Axis) | skewed(Turn) | torn(Corner)
 
 // A tile's place in the grid, counted from 0 at the top left.
 pub data Place { row: Int, column: Int }
@@ -22,7 +22,8 @@ pub data Finding { flaw: Flaw, tiles: List<Place> }
 
 pub fn JudgedCheck.findings(self) -> List<Finding> {
   var findings = List<Finding>()
-  if @darkness() is some(finding) { findings.push(finding) }
+  darkness = @darkness()
+  if darkness is some(finding) { findings.push(finding) }
   var in_streaks = Set<Place>()
   for axis in Axis.all {
     tiles = @streak_tiles(axis)
@@ -33,6 +34,13 @@ pub fn JudgedCheck.findings(self) -> List<Finding> {
   // A streak is square to the sensor however the paper lies, so it has no say in the skew.
   printed = @tiles_where(place => not @at(place).is_flat and not in_streaks.has(place))
   if @skew(printed, tile => tile.edge) is some(finding) { findings.push(finding) }
+
+  // In a check that's too dark, paper can't be told from the backdrop.
+  if darkness is none {
+    is_turned = @skew(printed, tile => tile.standard_edge) is not none
+    findings.append(Corner.all.filter_map(corner => @tear(corner, is_turned)))
+  }
+
   findings
 }
 
@@ -104,7 +112,7 @@ fn JudgedCheck.is_streak(self, axis: Axis, line: Int, interiors: [Interior]) -> 
     on_paper += 1
 
     // A flat tile here is inside a streak that's thicker than a tile.
-    if tile.streak_edge == along or tile.is_flat { aligned += 1 }
+    if tile.standard_edge == along or tile.is_flat { aligned += 1 }
   }
 
   2 * on_paper >= interiors.size and 4 * aligned >= interiors.size
@@ -123,4 +131,47 @@ fn JudgedCheck.skew(self, printed: [Place], edge_of: fn(Verdict) -> Edge) -> Fin
   }
 
   none
+}
+
+// A tear has to be this fraction of the check's length deep, which is 6 mm in a personal check. The
+// backdrop that shows beside a check that's turned less than the standard tilt is shallower.
+const tear_divisor = 25
+
+// A turned check shows the backdrop at every corner, but equally at opposite ones. Measuring in
+// tiles can make those differ by this many pixels.
+const depth_error = tile_size + tile_size / 2
+
+fn JudgedCheck.tear(self, corner: Corner, is_turned: Bool) -> Finding? {
+  gap = @gap(corner)
+  if gap.pixels * tear_divisor < max(@grid.width, @grid.height) { return none }
+  if is_turned and gap.pixels <= @gap(corner.opposite).pixels + depth_error { return none }
+  tiles = @tiles_where(place => {
+    offset = @mirrored(place, corner)
+    @at(place).is_backdrop and offset.row + offset.column <= 2 * gap.tiles
+  })
+
+  Finding { flaw: :torn(corner), tiles }
+}
+
+// How far the backdrop reaches in from a corner, along the diagonal.
+data Gap { tiles: Int, pixels: Int }
+
+fn JudgedCheck.gap(self, corner: Corner) -> Gap {
+  var tiles = 0, across = 0, down = 0
+  while tiles < min(@grid.columns(), @grid.rows()) {
+    place = @mirrored(Place { row: tiles, column: tiles }, corner)
+    if not @at(place).is_backdrop { break }
+    tile = @grid.tile(place.column, place.row)
+    (tiles, across, down) = (tiles + 1, across + tile.width(), down + tile.height())
+  }
+
+  Gap { tiles, pixels: min(across, down) }
+}
+
+// Converts between counting from the top left and counting from the given corner.
+fn JudgedCheck.mirrored(self, place: Place, corner: Corner) -> Place {
+  Place {
+    row: if corner.is_top { place.row } else { @grid.rows() - 1 - place.row },
+    column: if corner.is_left { place.column } else { @grid.columns() - 1 - place.column },
+  }
 }

@@ -24,7 +24,7 @@ fn verdict_for(symbol: u8) -> Verdict {
     is_backdrop: symbol == '#',
     is_flat: symbol is '.' | 'd' | '#',
     edge,
-    streak_edge: edge,
+    standard_edge: edge,
   }
 }
 
@@ -101,3 +101,39 @@ test "a sample is skewed once it's turned past two degrees" {
   expect flaws_of(Sample { turn: 2.3, dpi: 100 }) == [:skewed(:counterclockwise)]
   expect flaws_of(Sample { turn: -8.0, dpi: 100 }) == [:skewed(:clockwise)]
 }
+
+test "a torn corner is the backdrop that reaches in from it" {
+  tiles = [Place { row: 2, column: 3 }, Place { row: 3, column: 2 }, Place { row: 3, column: 3 }]
+  expect check_from(["....", ".#..", "...#", "..##"]).findings()
+    == [Finding { flaw: :torn(:bottom_right), tiles }]
+}
+
+test "a sliver of a tile isn't a tear" {
+  expect JudgedCheck { ..check_from(["...", "..#"]), grid: Grid { width: 33, height: 17 } }.flaws()
+    == []
+}
+
+test "each of a sample's corners can be torn" {
+  corner = each(Corner.all)
+  expect flaws_of(Sample { tear: [corner], dpi: 100 }) == [:torn(corner)]
+}
+
+test "a sample can have several flaws at once" {
+  expect flaws_of(Sample { turn: 3.0, streak: [200], tear: [:bottom_right] })
+    == [:streaked(:across), :skewed(:counterclockwise), :torn(:bottom_right)]
+}
+
+test "every finding has tiles behind it, in any grid" (
+  width: u8,
+  height: u8,
+  symbols: List<Symbol>,
+) {
+  grid = Grid { width: 1 + width % 100, height: 1 + height % 100 }
+  pattern = symbols.map(symbol => verdict_for(".d#x-|/c"[symbol])) + [verdict_for('.')]
+  judged = List.filled_by(grid.tile_count(), index => pattern[index % pattern.size])
+  for finding in (JudgedCheck { grid, verdicts: judged }).findings() {
+    expect not finding.tiles.is_empty()
+  }
+}
+
+type Symbol = Int where 0 <= it < 8

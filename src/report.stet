@@ -56,6 +56,7 @@ fn title(flaw: Flaw) -> Text {
     :too_dark => "too dark"
     :streaked(axis) => "streaked {axis.name}"
     :skewed(turn) => "skewed {turn.name}"
+    :torn(corner) => "torn at the {corner.title}"
   }
 }
 

@@ -11,15 +11,14 @@ pub data Thresholds { dark: Half, backdrop: Half, flat: Half, skew: Half }
 
 pub type Tilt = F64 where 0.125 <= it < 45.0
 
+const standard_tilt = 2.0
+
 pub const defaults = Thresholds {
   dark: round_down(110.0),
   backdrop: round_down(60.0),
   flat: round_down(10.0),
-  skew: snap_tilt(2.0),
+  skew: snap_tilt(standard_tilt),
 }
-
-// How far a streak's edges may seem to tilt, in degrees, as a result of noise and print.
-const streak_tilt = 5.0
 
 // A tilt is used on both sides of 90 and below 180. 16-bit floats are an eighth apart there, so a
 // whole number of eighths gives the same tolerance every way.
@@ -28,8 +27,15 @@ pub fn snap_tilt(degrees: Tilt) -> Half { round_down((degrees * 8.0).floor() / 8
 // The last two are edges that have been turned away from level or upright.
 pub type Edge = no_edge | level | upright | counterclockwise | clockwise
 
-// `edge` is judged by the threshold for skew, and `streak_edge` by the one for streaks.
-pub data Verdict { is_dark: Bool, is_backdrop: Bool, is_flat: Bool, edge: Edge, streak_edge: Edge }
+// `edge` is judged by the threshold for skew. `standard_edge` is judged by the standard tilt, so
+// that changing that threshold doesn't change what counts as a streak or a tear.
+pub data Verdict {
+  is_dark: Bool,
+  is_backdrop: Bool,
+  is_flat: Bool,
+  edge: Edge,
+  standard_edge: Edge,
+}
 
 pub fn judge(tile: Statistics, thresholds: Thresholds) -> Verdict {
   is_flat = is_below(tile.spread, thresholds.flat)
@@ -39,7 +45,7 @@ pub fn judge(tile: Statistics, thresholds: Thresholds) -> Verdict {
     is_backdrop: is_below(tile.mean, thresholds.backdrop),
     is_flat,
     edge: edge_of(direction, halves.value(thresholds.skew)),
-    streak_edge: edge_of(direction, streak_tilt),
+    standard_edge: edge_of(direction, standard_tilt),
   }
 }
 
