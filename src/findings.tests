@@ -31,9 +31,8 @@ fn verdict_for(symbol: u8) -> Verdict {
 fn JudgedCheck.flaws(self) -> List<Flaw> { @findings().map(finding => finding.flaw) }
 
 fn flaws_of(sample: Sample) -> List<Flaw> {
-  scan = sample.draw()
-  judged = verdicts.judge_all(statistics.measure(scan), verdicts.defaults)
-  JudgedCheck { grid: statistics.grid_of(scan), verdicts: judged }.flaws()
+  check = statistics.measure(sample.draw())
+  JudgedCheck { grid: check.grid, verdicts: verdicts.judge_all(check, verdicts.defaults) }.flaws()
 }
 
 test "a clean sample has no findings" { expect flaws_of(Sample { dpi: 100 }) == [] }

@@ -62,8 +62,10 @@ fn examine(file: cli.File, thresholds: Thresholds) -> Outcome {
     })
   }
 
-  judged = verdicts.judge_all(statistics.measure(scan), thresholds)
-  :examined(JudgedCheck { grid: statistics.grid_of(scan), verdicts: judged }.findings())
+  check = statistics.measure(scan)
+  :examined(
+    JudgedCheck { grid: check.grid, verdicts: verdicts.judge_all(check, thresholds) }.findings()
+  )
 }
 
 fn scan_files(files: [cli.File], judging: Judging) -> u8 {

@@ -31,11 +31,11 @@ pub fn Stored.load(self) -> Statistics {
 // How well a tile's edges have to agree to have a direction, where 1 is exactly parallel.
 const min_coherence = 0.8
 
-pub fn grid_of(scan: Scan) -> Grid { Grid { width: scan.width, height: scan.height } }
+// The statistics of each of a check's tiles, in order.
+pub data MeasuredCheck { grid: Grid, tiles: List<Statistics> } where tiles.size == grid.tile_count()
 
-// Returns the statistics of each tile, in order.
-pub fn measure(scan: Scan) -> List<Statistics> {
-  grid = grid_of(scan)
+pub fn measure(scan: Scan) -> MeasuredCheck {
+  grid = Grid { width: scan.width, height: scan.height }
   totals = sums.tile_sums(scan)
   var tiles = List<Statistics>()
   for row in 0..grid.rows() {
@@ -45,7 +45,7 @@ pub fn measure(scan: Scan) -> List<Statistics> {
     }
   }
 
-  tiles
+  MeasuredCheck { grid, tiles }
 }
 
 fn from_sums(totals: Sums, pixel_count: Int) -> Statistics {

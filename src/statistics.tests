@@ -3,20 +3,22 @@ fn draw(width: Int, height: Int, gray: fn(Int, Int) -> Int) -> Scan {
   Scan { width, height, pixels }
 }
 
+fn tiles_of(scan: Scan) -> List<Statistics> { measure(scan).tiles }
+
 test "a flat tile has no spread and no direction" (gray: u8) {
-  expect measure(draw(5, 3, (_, _) => gray))
+  expect tiles_of(draw(5, 3, (_, _) => gray))
     == [Statistics { mean: F64(gray), spread: 0.0, direction: none }]
 }
 
 test "an edge between black and white, worked by hand" {
-  expect measure(draw(16, 16, (_, y) => if y < 8 { 0 } else { 255 }))
+  expect tiles_of(draw(16, 16, (_, y) => if y < 8 { 0 } else { 255 }))
     == [Statistics { mean: 127.5, spread: 127.5, direction: 0.0 }]
-  expect measure(draw(16, 16, (x, _) => if x < 8 { 0 } else { 255 }))
+  expect tiles_of(draw(16, 16, (x, _) => if x < 8 { 0 } else { 255 }))
     == [Statistics { mean: 127.5, spread: 127.5, direction: 90.0 }]
 }
 
 test "a partial tile is averaged over its own pixels" {
-  tiles = measure(draw(17, 18, (x, y) => if x == 16 and y == 17 { 100 } else { 200 }))
+  tiles = tiles_of(draw(17, 18, (x, y) => if x == 16 and y == 17 { 100 } else { 200 }))
   expect tiles.map(tile => (tile.mean, tile.spread))
     == [(200.0, 0.0), (200.0, 0.0), (200.0, 0.0), (150.0, 50.0)]
 }
@@ -29,19 +31,19 @@ test "a tilted edge's direction is found to within half a degree" {
     (128.0 + 100.0 * distance).to_int_clamped(20, 236)
   })
 
-  expect measure(scan)[4].direction is some(found) and found.is_near(degrees, 0.5)
+  expect tiles_of(scan)[4].direction is some(found) and found.is_near(degrees, 0.5)
 }
 
 test "edges that cross have no direction" {
   scan = draw(16, 16, (x, y) => if x == 8 or y == 8 { 0 } else { 255 })
-  expect measure(scan)[0].direction is none
+  expect tiles_of(scan)[0].direction is none
 }
 
 test "the mean and the spread match their definitions" (width: u8, height: u8, grays: List<u8>) {
   if grays.is_empty() { return }
   scan = draw(1 + width % 40, 1 + height % 40, (x, y) => grays[(x + 7 * y) % grays.size])
   columns = scan.width.ceil_div(16)
-  tiles = measure(scan)
+  tiles = tiles_of(scan)
   var members = List.filled(columns * scan.height.ceil_div(16), List<F64>())
   for at, gray in scan.pixels {
     members[at / scan.width / 16 * columns + at % scan.width / 16].push(F64(gray))

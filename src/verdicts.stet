@@ -1,7 +1,7 @@
 // What a tile's statistics say about it. This is the only module that compares them with anything.
 
 import ./halves { Amount, Half, is_below, round_down }
-import ./statistics { Statistics }
+import ./statistics { MeasuredCheck, Statistics }
 
 // Each is a 16-bit float. Tiles with a mean below `dark` are dark, and below `backdrop` they show
 // the scanner's black backing. Those with a spread below `flat` are flat. Edges that are within
@@ -66,6 +66,6 @@ pub proof fn storing_keeps_the_verdict(tile: Statistics, thresholds: Thresholds)
   claim judge(tile.store().load(), thresholds) == judge(tile, thresholds)
 }
 
-pub fn judge_all(tiles: [Statistics], thresholds: Thresholds) -> List<Verdict> {
-  tiles.map(tile => judge(tile, thresholds))
+pub fn judge_all(check: MeasuredCheck, thresholds: Thresholds) -> List<Verdict> {
+  check.tiles.map(tile => judge(tile, thresholds))
 }
