@@ -1,20 +1,28 @@
 import cli
 import cores
 import io
+import parallel
+import ./batches { Batch, Entry }
 import ./findings { JudgedCheck }
 import ./halves { Amount }
 import ./report { Outcome }
 import ./samples { Sample }
 import ./scans { Scan }
-import ./statistics
+import ./statistics { MeasuredCheck }
 import ./verdicts { Thresholds }
 
 // Finds check scans that are too dark, streaked, skewed or missing a corner.
 type Command =
-  | scan(files: Files, Judging)     // examine scans
+  | scan(files: Files, Saving, Judging)  // examine scans
+  // judge stored statistics again, by default with their scan's thresholds
+  | review(batch: cli.File, Judging)
   | sample(file: cli.File, Sample)  // draw a made-up check, as a new file
 
 type Files = List<cli.File> where it.size > 0
+
+data Saving {
+  save: cli.File?,  // store the tiles' statistics in this file
+}
 
 data Judging {
   dark: Amount?,         // a tile with a mean below this is dark (110)
@@ -25,6 +33,7 @@ data Judging {
 }
 
 Command is cli.Cli
+Saving is cli.Cli
 Judging is cli.Cli
 
 // Snaps the thresholds that were given, and keeps the others.
@@ -35,6 +44,12 @@ fn Judging.thresholds(self, others: Thresholds) -> Thresholds {
     flat: @flat.map(spread => halves.round_down(spread)) else others.flat,
     skew: @skew.map(degrees => verdicts.snap_tilt(degrees)) else others.skew,
   }
+}
+
+type Refusal { name: Text, reason: LogLine }
+
+Refusal is Shown {
+  fn text(self) -> LogLine { "{@name}: {@reason}" }
 }
 
 fn read_scan(path: Path) -> Scan {
@@ -54,26 +69,98 @@ fn read_pixels(file: io.File, header: scans.Header) -> Scan {
   Scan { width: header.width, height: header.height, pixels }
 }
 
-fn examine(file: cli.File, thresholds: Thresholds) -> Outcome {
-  scan = read_scan(file.path()) catch e {
-    return :rejected(match e {
-      io.Error(error) => "{error.reason}"
-      scans.BadScan(problem) => "{problem}"
-    })
-  }
-
-  check = statistics.measure(scan)
+fn examine(check: MeasuredCheck, thresholds: Thresholds) -> Outcome {
   :examined(
     JudgedCheck { grid: check.grid, verdicts: verdicts.judge_all(check, thresholds) }.findings()
   )
 }
 
-fn scan_files(files: [cli.File], judging: Judging) -> u8 {
+// Judges a file by its unrounded statistics. Also returns what to store, unless that isn't
+// wanted or the file couldn't be read.
+fn scan_file(file: cli.File, thresholds: Thresholds, is_saving: Bool) -> (Outcome, Entry?) {
+  name: Text = file.text()
+  scan = read_scan(file.path()) catch e {
+    return match e {
+      io.Error(error) => (:rejected("{error.reason}"), none)
+      scans.BadScan(problem) =>
+        (:rejected("{problem}"), Entry { name, content: :rejected("{problem}") })
+    }
+  }
+
+  check = statistics.measure(scan)
+  entry = if is_saving { Entry { name, content: :measured(batches.store(check)) } } else { none }
+  (examine(check, thresholds), entry)
+}
+
+fn scan_batch(files: [cli.File], save: cli.File?, judging: Judging) -> u8 {
+  if save is some(target) { check_replaceable(target) }
   thresholds = judging.thresholds(verdicts.defaults)
+  var outcomes = List<(Text, Outcome)>(), entries = List<Entry>()
+  results = cores.map(files, file => scan_file(file, thresholds, save is not none))
+  for index, (outcome, entry) in take results {
+    outcomes.push((files[index].text(), outcome))
+    if entry is some(stored) { entries.push(stored) }
+  }
+
+  // This comes before the report, which ends the program if its reader has gone.
+  if save is some(target) {
+    // A mistyped name or a failing disk mustn't cost the clerk an earlier batch.
+    if entries.size == files.size {
+      io.save(target.path(), Batch { thresholds, entries }.encode())
+    } else {
+      io.print_error("checkscan: nothing was saved, since a file couldn't be read")
+    }
+  }
+
+  print_report(outcomes, thresholds, judging.brief)
+}
+
+// Only an earlier batch or an empty file may be replaced, so a slip like `--save *.scan` loses
+// nothing.
+fn check_replaceable(target: cli.File) {
+  existing = io.stat(target.path()) else return
+  is_replaceable = existing.kind is :file and (existing.size == 0 or starts_as_batch(target.path()))
+  if not is_replaceable {
+    fail Refusal {
+      name: target.text(),
+      reason: "it isn't a file of stored statistics, so it won't be replaced",
+    }
+  }
+}
+
+fn starts_as_batch(path: Path) -> Bool {
+  io.open(path).read_exact(0, batches.magic.size) is some(start)
+    and start.starts_with(batches.magic)
+}
+
+fn read_batch(file: cli.File) -> Batch {
+  contents = io.read(file.path())
+  batches.decode(contents) catch problem {
+    fail Refusal { name: file.text(), reason: problem.message }
+  }
+}
+
+fn review_batch(batch: Batch, judging: Judging) -> u8 {
+  thresholds = judging.thresholds(batch.thresholds)
+  outcomes = parallel.map(batch.entries, entry => (entry.name, review_entry(entry, thresholds)))
+  print_report(outcomes, thresholds, judging.brief)
+}
+
+fn review_entry(entry: Entry, thresholds: Thresholds) -> Outcome {
+  match entry.content {
+    :measured(stored) => examine(stored.load(), thresholds)
+    :rejected(reason) => :rejected(reason)
+  }
+}
+
+// Returns the exit code.
+fn print_report(outcomes: [(Text, Outcome)], thresholds: Thresholds, is_brief: Bool) -> u8 {
+  claim (result == 0) == every named in outcomes { report.is_usable(named.1) }
+
   Console.print(report.heading(thresholds))
   var tally = report.Tally {}
-  for index, outcome in cores.map(files, file => examine(file, thresholds)) {
-    Console.print(report.describe(files[index].text(), outcome, judging.brief))
+  for (name, outcome) in outcomes {
+    Console.print(report.describe(name, outcome, is_brief))
     tally.add(outcome)
   }
 
@@ -83,7 +170,8 @@ fn scan_files(files: [cli.File], judging: Judging) -> u8 {
 
 fn run(command: Command) -> u8 {
   match command {
-    :scan(files, judging) => scan_files(files, judging)
+    :scan(files, saving, judging) => scan_batch(files, saving.save, judging)
+    :review(file, judging) => review_batch(read_batch(file), judging)
     :sample(file, sample) => {
       io.save_new(file.path(), sample.draw().encode())
       0

@@ -1,5 +1,8 @@
 // These tests run the real main on a simulated machine.
-import server/scenarios { CommandResult, read_file, run_command, write_file }
+import server/scenarios {
+  CommandResult, check_all_or_nothing, check_concurrent, read_file, read_file_bytes, run_command,
+  write_file,
+}
 
 const default_heading = "thresholds: dark 110, backdrop 60, flat 10, skew 2"
 
@@ -74,4 +77,83 @@ test "a file that can't be read is rejected, and the rest are examined" with sce
       """
     expect run_command("scan missing empty a") == CommandResult { exit_code: 2, stdout: expected }
   })
+}
+
+test "a review prints what the scan did, with its thresholds or with others" with scenarios {
+  with_tool(() => {
+    write_file(
+      "flawed",
+      Sample { turn: 3.0, streak: [70], tear: [:top_left], dpi: 60 }.draw().encode(),
+    )
+    write_file("short", blank_scan()[..100])
+    write_file("blank", blank_scan())
+    scanned = run_command("scan flawed short blank --flat 8.3 --save batch")
+    expect scanned.exit_code == 2 and scanned.stdout.contains("skewed")
+    expect run_command("review batch") == scanned
+
+    rescanned = run_command("scan flawed short blank --flat 8.3 --dark 224.6 --skew 4")
+    expect rescanned.stdout.contains("too dark")
+    expect run_command("review batch --dark 224.6 --skew 4") == rescanned
+  })
+}
+
+test "a mean that's just under a threshold is still under it in a review" with scenarios {
+  with_tool(() => {
+    pixels = List.filled(255, u8(110)) + [109]
+    write_file("a", Scan { width: 16, height: 16, pixels }.encode())
+    scanned = run_command("scan a --save batch")
+    expect scanned.exit_code == 1
+    expect run_command("review batch") == scanned
+  })
+}
+
+test "saving replaces an earlier batch, but never a scan" with scenarios {
+  with_tool(() => {
+    write_file("a", blank_scan())
+    write_file("b", blank_scan())
+    stderr = "checkscan: \"a\": it isn't a file of stored statistics, so it won't be replaced\n"
+    expect run_command("scan --save a b") == CommandResult { exit_code: 2, stderr }
+    expect run_command("scan --save a a") == CommandResult { exit_code: 2, stderr }
+    expect read_file_bytes("a") == blank_scan()
+
+    expect run_command("scan a --save batch").exit_code == 0
+    scanned = run_command("scan b --save batch")
+    expect run_command("review batch") == scanned
+  })
+}
+
+test "a review refuses what isn't a batch" with scenarios {
+  with_tool(() => {
+    write_file("a", blank_scan())
+    stderr = "checkscan: \"a\": it isn't a file of stored statistics\n"
+    expect run_command("review a") == CommandResult { exit_code: 2, stderr }
+  })
+}
+
+fn with_saved_batch(scene: fn()) {
+  with_tool(() => {
+    write_file("a", blank_scan())
+    write_file("b", blank_scan())
+    expect run_command("scan a --save batch").exit_code == 0
+    scene()
+  })
+}
+
+test "a file that can't be read leaves the earlier batch alone" with scenarios {
+  with_saved_batch(() => {
+    earlier = read_file_bytes("batch")
+    scanned = run_command("scan b missing --save batch")
+    expect scanned.exit_code == 2 and scanned.stdout == run_command("scan b missing").stdout
+    expect scanned.stderr == "checkscan: nothing was saved, since a file couldn't be read\n"
+    expect read_file_bytes("batch") == earlier
+  })
+}
+
+test "whatever fails, the saved batch is the old one or the new one" with scenarios {
+  with_saved_batch(() => check_all_or_nothing("scan b --save batch", reads: ["review batch"]))
+}
+
+test "two commands at once act as if one ran after the other" with scenarios {
+  other = each("scan a b --save batch", "review batch")
+  with_saved_batch(() => check_concurrent("scan b --save batch", other))
 }

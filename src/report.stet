@@ -7,7 +7,7 @@ import ./verdicts { Thresholds }
 
 pub type Outcome = examined(List<Finding>) | rejected(Text)
 
-spec fn is_usable(outcome: Outcome) -> Bool { outcome is :examined(found) and found.size == 0 }
+pub spec fn is_usable(outcome: Outcome) -> Bool { outcome is :examined(found) and found.size == 0 }
 
 pub data Tally { usable: Size = 0, unusable: Size = 0, rejected: Size = 0 }
 
