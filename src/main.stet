@@ -14,9 +14,9 @@ import ./verdicts { Thresholds }
 // Finds check scans that are too dark, streaked, skewed or missing a corner.
 type Command =
   | scan(files: Files, Saving, Judging)  // examine scans
-  // judge stored statistics again, by default with their scan's thresholds
-  | review(batch: cli.File, Judging)
-  | sample(file: cli.File, Sample)  // draw a made-up check, as a new file
+  | review(batch: cli.File, Judging)     // judge stored statistics, without the scans
+  | tiles(batch: cli.File, name: Text)   // print one check's stored statistics, as CSV
+  | sample(file: cli.File, Sample)       // draw a made-up check, as a new file
 
 type Files = List<cli.File> where it.size > 0
 
@@ -168,10 +168,24 @@ fn print_report(outcomes: [(Text, Outcome)], thresholds: Thresholds, is_brief: B
   tally.exit_code()
 }
 
+fn print_tiles(batch: Batch, name: Str) {
+  entry = batch.entries.first_where(candidate => candidate.name == name)
+    else fail Refusal { name, reason: "the batch has no check of that name" }
+  :measured(stored) = entry.content
+    else fail Refusal { name, reason: "it was rejected, so it has no tiles" }
+  Console.print(report.csv_heading)
+  check = stored.load()
+  for index, tile in check.tiles { Console.print(report.csv_line(check.grid, index, tile)) }
+}
+
 fn run(command: Command) -> u8 {
   match command {
     :scan(files, saving, judging) => scan_batch(files, saving.save, judging)
     :review(file, judging) => review_batch(read_batch(file), judging)
+    :tiles(file, name) => {
+      print_tiles(read_batch(file), name)
+      0
+    }
     :sample(file, sample) => {
       io.save_new(file.path(), sample.draw().encode())
       0

@@ -157,3 +157,30 @@ test "two commands at once act as if one ran after the other" with scenarios {
   other = each("scan a b --save batch", "review batch")
   with_saved_batch(() => check_concurrent("scan b --save batch", other))
 }
+
+test "a check's stored statistics can be printed" with scenarios {
+  with_tool(() => {
+    pixels = List.filled_by(17 * 17, at => if at % 17 < 4 { u8(0) } else { 200 })
+    write_file("a", Scan { width: 17, height: 17, pixels }.encode())
+    write_file("empty", "")
+    expect run_command("scan a empty --save batch").exit_code == 2
+    stdout = """
+      row,column,mean,spread,direction
+      0,0,150,86.5625,90
+      0,1,200,0,
+      1,0,150,86.5625,90
+      1,1,200,0,
+
+      """
+    expect run_command("tiles batch a") == CommandResult { stdout }
+    expect run_command("tiles batch empty") == CommandResult {
+      exit_code: 2,
+      stderr: "checkscan: \"empty\": it was rejected, so it has no tiles\n",
+    }
+
+    expect run_command("tiles batch b") == CommandResult {
+      exit_code: 2,
+      stderr: "checkscan: \"b\": the batch has no check of that name\n",
+    }
+  })
+}

@@ -3,6 +3,8 @@
 import printf
 import ./findings { Finding, Flaw, Place }
 import ./halves { value }
+import ./statistics { Statistics }
+import ./tiling { Grid }
 import ./verdicts { Thresholds }
 
 pub type Outcome = examined(List<Finding>) | rejected(Text)
@@ -97,4 +99,11 @@ fn column_spans(in_row: [Place]) -> List<Span> {
 fn listed(noun: Str, spans: [Span]) -> Text {
   is_one = spans is [only] and only.first == only.last
   "{noun}{if is_one { "" } else { "s" }} {spans.map(span => span.label()).join(", ")}"
+}
+
+pub const csv_heading = "row,column,mean,spread,direction"
+
+pub fn csv_line(grid: Grid, index: Int, tile: Statistics) -> Text {
+  direction = if tile.direction is some(degrees) { "{degrees}" } else { "" }
+  "{index / grid.columns()},{index % grid.columns()},{tile.mean},{tile.spread},{direction}"
 }
