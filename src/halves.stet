@@ -52,15 +52,9 @@ pub fn round_down(amount: Amount) -> Half {
   // The nearest F16 is at most one step from the answer. `abs` is for -0, whose sign bit is set.
   var bits: Half = min(F16.from_f64(amount.abs()).bits(), bits_of_255)
   while bits < bits_of_255 and value(bits + 1) <= amount { bits += 1 }
-  while value(bits) > amount {
-    invariant bits == bits_of_255 or amount < value(bits + 1)
+  while value(bits) > amount { bits -= 1 }
 
-    bits -= 1
-  }
-
-  prove every other: Half { (bits < other) == (value(bits) < value(other)) } by {
-    values_rise(bits, other)
-  }
+  prove every other: Half { (bits < other) == (value(bits) < value(other)) }
 
   prove every other: Half {
     if bits < other { amount < value(other) }

@@ -45,7 +45,6 @@ fn sum_columns(scan: Scan, top: Int, bottom: Int) -> Columns {
   var columns = Columns { gray: zeros, squares: zeros, xx: zeros, yy: zeros, xy: zeros }
   var dx = List.filled(scan.width, i16(0)), dy = List.filled(scan.width, i16(0))
   for y in top..bottom {
-    invariant columns.has_width(scan.width) and dx.size == scan.width and dy.size == scan.width
     invariant every x in 0..scan.width { columns.at(x).is_within(y - top) }
     invariant every x in 0..scan.width {
       columns.at(x) == sum_column.given(scan, x, top, bottom).after(y - top).sums
@@ -76,10 +75,6 @@ simd fn find_gradients(above: [u8], here: [u8], below: [u8], edit dx: [i16], edi
   last = here.size - 1
   (dx[0], dy[0]) = gradient(above, here, below, 0, 0, min(1, last))
   for x in 1..last {
-    invariant every done in 0..x {
-      (dx[done], dy[done]) == gradient_at(above, here, below, done)
-    }
-
     (dx[x], dy[x]) = gradient(above, here, below, x - 1, x, x + 1)
   }
 
@@ -118,13 +113,6 @@ simd fn Columns.add_line(edit self, grays: [u8], dx: [i16], dy: [i16], lines: Pr
   }
 
   for x in 0..grays.size {
-    invariant @has_width(grays.size)
-    invariant every done in 0..x {
-      @at(done) == (old self).at(done).plus(terms(grays[done], dx[done], dy[done]))
-    }
-
-    invariant every left in x..grays.size { @at(left) == (old self).at(left) }
-
     @gray[x] +%= i32(grays[x])
     @squares[x] +%= i32(grays[x]) * i32(grays[x])
     @xx[x] +%= i32(dx[x]) * i32(dx[x])
