@@ -1,5 +1,9 @@
 # Notes
 
+## Open questions
+- The spec gives no thresholds, and there were no real scans. The defaults were chosen on drawn checks, so they should be tried on a real scanner's before anyone relies on them.
+- Should a blank, washed-out, sideways or upside-down scan be a finding? The spec doesn't list those, so they pass.
+
 ## Rules that must always hold
 1. A review of the stored statistics gives every tile the verdict that its unrounded statistics get.
 2. Every pixel is in exactly one tile, including the partial tiles at the edges.
@@ -7,3 +11,17 @@
 4. The running sums give each tile the statistics that it gets when it's computed by itself.
 5. A batch never passes while it has a check with a finding, or a file that was rejected.
 6. The tool never overwrites a scan.
+
+## Other rules
+- Statistics are stored rounded down, since the nearest 16-bit float could cross a threshold. A statistic that equals a threshold isn't below it.
+- A tile's spread is its standard deviation. Its direction is in degrees counterclockwise of level, from 0 to 180, and it has none if its edges don't agree.
+- The outermost tile of paper on each side isn't searched for streaks, since the paper's own edge looks like one. A printed line that runs to within a tile of both ends counts as a streak.
+- Skew needs enough turned edges to reach halfway along the check. Streaks don't count as edges.
+- Corners aren't judged in a check that's too dark.
+- In a check that's turned 2 degrees or more, a corner is only torn if it's over 24 pixels deeper than the opposite one. So a badly skewed check's tear may not show until it's scanned straight.
+- A rejected file doesn't stop the others from being examined. It's stored with the batch, and a review reports it again.
+- If a file can't be read at all, the report is printed but nothing is saved.
+- Scans have to be ordinary files, and not pipes.
+- `--save` only replaces an earlier batch or an empty file, and `sample` replaces nothing.
+- A review uses the thresholds of the batch's scan, apart from any that it's given.
+- `tiles` takes a check's name as it was given to `scan`.
