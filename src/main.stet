@@ -156,14 +156,11 @@ fn review_entry(entry: Entry, thresholds: Thresholds) -> Outcome {
 // Returns the exit code.
 fn print_report(outcomes: [(Text, Outcome)], thresholds: Thresholds, is_brief: Bool) -> u8 {
   claim (result == 0) == every named in outcomes { report.is_usable(named.1) }
+  claim result == report.exit_code_for(outcomes)
 
   Console.print(report.heading(thresholds))
-  var tally = report.Tally {}
-  for (name, outcome) in outcomes {
-    Console.print(report.describe(name, outcome, is_brief))
-    tally.add(outcome)
-  }
-
+  for (name, outcome) in outcomes { Console.print(report.describe(name, outcome, is_brief)) }
+  tally = report.Tally.of(outcomes)
   Console.print(tally.summary())
   tally.exit_code()
 }

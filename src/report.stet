@@ -11,9 +11,26 @@ pub type Outcome = examined(List<Finding>) | rejected(Text)
 
 pub spec fn is_usable(outcome: Outcome) -> Bool { outcome is :examined(found) and found.size == 0 }
 
+// A rejected file matters more than a finding, wherever each comes in the report.
+pub spec fn exit_code_for(outcomes: [(Text, Outcome)]) -> u8 {
+  if any named in outcomes { named.1 is :rejected(_) } { return 2 }
+  if every named in outcomes { is_usable(named.1) } { 0 } else { 1 }
+}
+
 pub data Tally { usable: Size = 0, unusable: Size = 0, rejected: Size = 0 }
 
-pub fn Tally.add(edit self, outcome: Outcome) {
+pub fn Tally.of(outcomes: [(Text, Outcome)]) -> Tally {
+  claim result.usable == outcomes.count(named => is_usable(named.1))
+  claim result.rejected == outcomes.count(named => named.1 is :rejected(_))
+  claim result.usable + result.unusable + result.rejected == outcomes.size
+  claim result.exit_code() == exit_code_for(outcomes)
+
+  var tally = Tally {}
+  for (_, outcome) in outcomes { tally.add(outcome) }
+  tally
+}
+
+fn Tally.add(edit self, outcome: Outcome) {
   // One file that's flawed or rejected holds the batch back, whatever comes after it.
   claim (@exit_code() == 0) == ((old self).exit_code() == 0 and is_usable(outcome))
 

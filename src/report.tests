@@ -10,3 +10,15 @@ test "tiles are listed as ranges, and like rows are joined" {
 test "a file's name can't forge a line" {
   expect describe("a: usable\nb", :rejected("bad"), is_brief: false).lines().size == 1
 }
+
+test "a rejected file outranks a finding, in either order" {
+  usable: (Text, Outcome) = ("a", :examined([]))
+  flawed: (Text, Outcome) = ("b", :examined([Finding { flaw: :too_dark, tiles: [] }]))
+  rejected: (Text, Outcome) = ("c", :rejected("bad"))
+  expect Tally.of([usable, usable]).exit_code() == 0
+  expect Tally.of([flawed, usable]).exit_code() == 1
+  expect Tally.of([rejected, flawed]).exit_code() == 2
+  expect Tally.of([flawed, rejected]).exit_code() == 2
+  expect Tally.of([flawed, usable, rejected, usable, flawed, usable]).summary()
+    == "3 usable, 2 unusable, 1 rejected"
+}
