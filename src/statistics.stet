@@ -3,7 +3,7 @@
 import ./halves { Amount, Half }
 import ./scans { Scan }
 import ./sums { Sums }
-import ./tiling { Grid }
+import ./tiling { Grid, Tile }
 
 // `spread` is the standard deviation of the gray levels. `direction` is the way that the tile's
 // edges run, from 0 to 180 degrees counterclockwise of level. It's none if they don't agree.
@@ -35,17 +35,35 @@ const min_coherence = 0.8
 pub data MeasuredCheck { grid: Grid, tiles: List<Statistics> } where tiles.size == grid.tile_count()
 
 pub fn measure(scan: Scan) -> MeasuredCheck {
+  // Each tile gets the statistics of its own sums and its own area.
+  claim result.grid == Grid { width: scan.width, height: scan.height }
+  claim every index, found in result.tiles {
+    identical(found, measure_tile(scan, result.grid.tile_at(index)))
+  }
+
   grid = Grid { width: scan.width, height: scan.height }
   totals = sums.tile_sums(scan)
   var tiles = List<Statistics>()
   for row in 0..grid.rows() {
+    invariant tiles.size == row * grid.columns()
+
     for column in 0..grid.columns() {
+      invariant tiles.size == row * grid.columns() + column
+
+      proof tiling.tiles_are_numbered_in_rows(grid, column, row)
       tile = grid.tile(column, row)
       tiles.push(from_sums(totals[tiles.size], tile.area()))
     }
   }
 
   MeasuredCheck { grid, tiles }
+}
+
+// A tile's statistics when it's computed by itself, from its own pixels.
+spec fn measure_tile(scan: Scan, tile: Tile) -> Statistics {
+  require tile.right <= scan.width, tile.bottom <= scan.height
+
+  from_sums(sums.sum_tile(scan, tile), (tile.right - tile.left) * (tile.bottom - tile.top))
 }
 
 fn from_sums(totals: Sums, pixel_count: Int) -> Statistics {

@@ -31,19 +31,29 @@ spec fn Sums.is_within(self, pixels: Int) -> Bool {
 
 // Returns the sums of each tile, in order, working on one tile at a time.
 pub fn plain_tile_sums(scan: Scan) -> List<Sums> {
+  spec whole = Grid { width: scan.width, height: scan.height }
+  claim result.size == whole.tile_count()
+  claim every index, sums in result { sums == sum_tile(scan, whole.tile_at(index)) }
   claim never panics
   claim terminates
 
   grid = Grid { width: scan.width, height: scan.height }
   var tiles = List<Sums>()
   for row in 0..grid.rows() {
-    for column in 0..grid.columns() { tiles.push(sum_tile(scan, grid.tile(column, row))) }
+    invariant tiles.size == row * grid.columns()
+
+    for column in 0..grid.columns() {
+      invariant tiles.size == row * grid.columns() + column
+
+      proof tiling.tiles_are_numbered_in_rows(grid, column, row)
+      tiles.push(sum_tile(scan, grid.tile(column, row)))
+    }
   }
 
   tiles
 }
 
-fn sum_tile(scan: Scan, tile: Tile) -> Sums {
+pub fn sum_tile(scan: Scan, tile: Tile) -> Sums {
   require tile.right <= scan.width, tile.bottom <= scan.height
   claim never panics
 

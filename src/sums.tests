@@ -19,3 +19,15 @@ test "the steepest gradients don't overflow a running sum" {
   pixels = List.filled_by(48 * 48, at => if at % 4 < 2 { u8(0) } else { 255 })
   expect tile_sums(Scan { width: 48, height: 48, pixels })[4].xx == 256 * (16 * 255) * (16 * 255)
 }
+
+// The proof compares the two versions, so it wouldn't notice a change to both.
+test "a bright pixel's sums, worked by hand" {
+  middle = Scan { width: 3, height: 3, pixels: [0, 0, 0, 0, 2, 0, 0, 0, 0] }
+  energy = 2 * 20 * 20 + 4 * 6 * 6
+  expect tile_sums(middle) == [Sums { gray: 2, squares: 4, xx: energy, yy: energy, xy: 0 }]
+
+  // Beyond the border, the nearest pixel is repeated.
+  corner = Scan { width: 2, height: 2, pixels: [1, 0, 0, 0] }
+  cut_off = 2 * 13 * 13 + 2 * 3 * 3
+  expect tile_sums(corner) == [Sums { gray: 1, squares: 1, xx: cut_off, yy: cut_off, xy: 16 * 16 }]
+}

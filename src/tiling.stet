@@ -33,6 +33,20 @@ pub fn Grid.tile(self, column: Int, row: Int) -> Tile {
   }
 }
 
+// The tile with this number.
+pub spec fn Grid.tile_at(self, index: Int) -> Tile {
+  require 0 <= index < @tile_count()
+
+  @tile(index % @columns(), index / @columns())
+}
+
+pub proof fn tiles_are_numbered_in_rows(grid: Grid, column: Int, row: Int) {
+  require 0 <= column < grid.columns(), 0 <= row < grid.rows()
+
+  claim row * grid.columns() + column < grid.tile_count()
+  claim grid.tile_at(row * grid.columns() + column) == grid.tile(column, row)
+}
+
 pub fn Tile.width(self) -> Int { Int(@right) - Int(@left) }
 
 pub fn Tile.height(self) -> Int { Int(@bottom) - Int(@top) }
