@@ -4,7 +4,7 @@ import io
 import parallel
 import ./batches { Batch, Entry }
 import ./findings { JudgedCheck }
-import ./halves { Amount }
+import ./halves { Amount, Half }
 import ./report { Outcome }
 import ./samples { Sample }
 import ./scans { Scan }
@@ -38,12 +38,25 @@ Judging is cli.Cli
 
 // Snaps the thresholds that were given, and keeps the others.
 fn Judging.thresholds(self, others: Thresholds) -> Thresholds {
+  claim is_chosen(result.dark, @dark, others.dark)
+  claim is_chosen(result.backdrop, @backdrop, others.backdrop)
+  claim is_chosen(result.flat, @flat, others.flat)
+  claim result.skew
+    == if @skew is some(degrees) { verdicts.snap_tilt(degrees) } else { others.skew }
+
   Thresholds {
     dark: @dark.map(gray => halves.round_down(gray)) else others.dark,
     backdrop: @backdrop.map(gray => halves.round_down(gray)) else others.backdrop,
     flat: @flat.map(spread => halves.round_down(spread)) else others.flat,
     skew: @skew.map(degrees => verdicts.snap_tilt(degrees)) else others.skew,
   }
+}
+
+// Whether a threshold is the largest 16-bit float that isn't above what was given, or else the
+// other.
+spec fn is_chosen(threshold: Half, given: Amount?, other: Half) -> Bool {
+  amount = given else return threshold == other
+  every bits: Half { (bits <= threshold) == (halves.value(bits) <= amount) }
 }
 
 type Refusal { name: Text, reason: LogLine }
@@ -141,6 +154,8 @@ fn read_batch(file: cli.File) -> Batch {
 }
 
 fn review_batch(batch: Batch, judging: Judging) -> u8 {
+  claim before print_report(_, used, _) { used == judging.thresholds(batch.thresholds) }
+
   thresholds = judging.thresholds(batch.thresholds)
   outcomes = parallel.map(batch.entries, entry => (entry.name, review_entry(entry, thresholds)))
   print_report(outcomes, thresholds, judging.brief)

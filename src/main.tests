@@ -97,6 +97,43 @@ test "a review prints what the scan did, with its thresholds or with others" wit
   })
 }
 
+test "a review keeps each of the scan's thresholds that it isn't given" with scenarios {
+  (option, changed) = each(
+    ("", "dark 100, backdrop 50, flat 8, skew 3"),
+    (" --dark 7", "dark 7, backdrop 50, flat 8, skew 3"),
+    (" --backdrop 7", "dark 100, backdrop 7, flat 8, skew 3"),
+    (" --flat 7", "dark 100, backdrop 50, flat 7, skew 3"),
+    (" --skew 7", "dark 100, backdrop 50, flat 8, skew 7"),
+  )
+  with_tool(() => {
+    write_file("a", blank_scan())
+    scanned = run_command("scan a --dark 100 --backdrop 50 --flat 8 --skew 3 --save batch")
+    expect scanned.stdout.lines()[0] == "thresholds: dark 100, backdrop 50, flat 8, skew 3"
+    expect run_command("review batch{option}").stdout.lines()[0] == "thresholds: {changed}"
+  })
+}
+
+test "the threshold for the backdrop decides whether a gray corner is torn" with scenarios {
+  with_tool(() => {
+    pixels =
+      List.filled_by(48 * 48, at => if at % 48 >= 32 and at / 48 < 16 { u8(70) } else { 220 })
+    write_file("a", Scan { width: 48, height: 48, pixels }.encode())
+    expect run_command("scan a").exit_code == 0
+    stdout = """
+      thresholds: dark 110, backdrop 70.0625, flat 10, skew 2
+      a: unusable
+        torn at the top right (1 tile)
+          row 0: column 2
+      0 usable, 1 unusable, 0 rejected
+
+      """
+    torn = CommandResult { exit_code: 1, stdout }
+    expect run_command("scan a --backdrop 70.1 --save batch") == torn
+    expect run_command("review batch") == torn
+    expect run_command("review batch --backdrop 70").exit_code == 0
+  })
+}
+
 test "a mean that's just under a threshold is still under it in a review" with scenarios {
   with_tool(() => {
     pixels = List.filled(255, u8(110)) + [109]
