@@ -66,8 +66,27 @@ Refusal is Shown {
 }
 
 fn read_scan(path: Path) -> Scan {
+  claim never uses files except [files.read]
+
   // The pixels aren't read unless the header agrees with the file's length.
   claim before read_pixels(_, header) { scans.parse_header returned header }
+  claim before read_pixels(_, _) {
+    every contents: List<u8> {
+      if io.holds(path.display(), contents) { scans.describes_file(contents, contents.size) }
+    }
+  }
+
+  // If nothing changes the file meanwhile, the scan is the one in it, and a good one isn't called
+  // bad.
+  claim every contents: List<u8> {
+    if succeeds and io.holds(path.display(), contents) { scans.is_file_of(contents, result) }
+  }
+
+  claim every contents: List<u8> {
+    if io.holds(path.display(), contents) and fails scans.BadScan(_) {
+      not scans.describes_file(contents, contents.size)
+    }
+  }
 
   file = io.open(path)
   file.fail_if_changed(() => {

@@ -29,6 +29,21 @@ test "a file whose header disagrees with its length is rejected" with scenarios 
   })
 }
 
+test "a bare header is rejected, however many pixels it promises" with scenarios {
+  with_tool(() => {
+    write_file("huge", concat(["CKS1", [255, 255, 255, 255]]))
+    write_file("flat", concat(["CKS1", [9, 0, 0, 0]]))
+    expected = """
+      {default_heading}
+      huge: rejected: its header calls for 4294836233 bytes, but the file has 8
+      flat: rejected: its header gives a width or a height of 0
+      0 usable, 0 unusable, 2 rejected
+
+      """
+    expect run_command("scan huge flat") == CommandResult { exit_code: 2, stdout: expected }
+  })
+}
+
 test "a sample never overwrites a file" with scenarios {
   with_tool(() => {
     write_file("taken", "mine")

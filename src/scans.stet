@@ -58,6 +58,14 @@ pub spec fn describes_file(start: [u8], file_size: Int) -> Bool {
     and file_size == 8 + number_at(start, 4) * number_at(start, 6)
 }
 
+// Whether these are the bytes of a well-formed file that holds this scan.
+pub spec fn is_file_of(contents: [u8], scan: Scan) -> Bool {
+  describes_file(contents, contents.size)
+    and scan.width == number_at(contents, 4)
+    and scan.height == number_at(contents, 6)
+    and scan.pixels == contents[8..]
+}
+
 pub fn Scan.encode(self) -> List<u8> {
   concat([magic, u16(@width).le_bytes(), u16(@height).le_bytes(), @pixels])
 }
