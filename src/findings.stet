@@ -17,10 +17,18 @@ pub type Flaw = too_dark | streaked(Axis) | skewed(Turn) | torn(Corner)
 // A tile's place in the grid, counted from 0 at the top left.
 pub data Place { row: Int, column: Int }
 
+spec fn Place.is_in(self, grid: Grid) -> Bool {
+  0 <= @row < grid.rows() and 0 <= @column < grid.columns()
+}
+
 // `tiles` are the ones behind the finding, in rows from the top left.
 pub data Finding { flaw: Flaw, tiles: List<Place> }
 
 pub fn JudgedCheck.findings(self) -> List<Finding> {
+  // A panic here would cost the clerk the whole batch's report.
+  claim never panics
+  claim terminates
+
   var findings = List<Finding>()
   darkness = @darkness()
   if darkness is some(finding) { findings.push(finding) }
@@ -33,6 +41,7 @@ pub fn JudgedCheck.findings(self) -> List<Finding> {
 
   // A streak is square to the sensor however the paper lies, so it has no say in the skew.
   printed = @tiles_where(place => not @at(place).is_flat and not in_streaks.has(place))
+  prove every place in printed { place.is_in(@grid) }
   if @skew(printed, tile => tile.edge) is some(finding) { findings.push(finding) }
 
   // In a check that's too dark, paper can't be told from the backdrop.
@@ -49,9 +58,16 @@ fn JudgedCheck.at(self, place: Place) -> Verdict {
 }
 
 fn JudgedCheck.tiles_where(self, is_wanted: fn(Place) -> Bool) -> List<Place> {
+  claim every place in result { place.is_in(@grid) }
+  claim result.size <= @grid.tile_count()
+
   var tiles = List<Place>()
   for row in 0..@grid.rows() {
+    invariant tiles.size <= row * @grid.columns()
+
     for column in 0..@grid.columns() {
+      invariant tiles.size <= row * @grid.columns() + column
+
       place = Place { row, column }
       if is_wanted(place) { tiles.push(place) }
     }
@@ -62,8 +78,16 @@ fn JudgedCheck.tiles_where(self, is_wanted: fn(Place) -> Bool) -> List<Place> {
 
 // A check is too dark if dark tiles cover at least half of it.
 fn JudgedCheck.darkness(self) -> Finding? {
+  claim never panics
+
   tiles = @tiles_where(place => @at(place).is_dark)
-  area = tiles.sum(place => @grid.tile(place.column, place.row).area())
+  var area = 0
+  for index, place in tiles {
+    invariant 0 <= area <= index * tile_size * tile_size
+
+    area += @grid.tile(place.column, place.row).area()
+  }
+
   if 2 * area >= @grid.width * @grid.height { Finding { flaw: :too_dark, tiles } } else { none }
 }
 
@@ -120,7 +144,7 @@ fn JudgedCheck.is_streak(self, axis: Axis, line: Int, interiors: [Interior]) -> 
 
 // A check is skewed if most of its straight edges are turned the same way, and there are enough of
 // those to reach halfway along it, so that one stroke of a pen can't decide.
-fn JudgedCheck.skew(self, printed: [Place], edge_of: fn(Verdict) -> Edge) -> Finding? {
+inline fn JudgedCheck.skew(self, printed: [Place], edge_of: fn(Verdict) -> Edge) -> Finding? {
   straight = printed.filter(place => edge_of(@at(place)) != :no_edge)
   for turn in Turn.all {
     turned: Edge = if turn is :clockwise { :clockwise } else { :counterclockwise }
