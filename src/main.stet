@@ -110,6 +110,26 @@ fn examine(check: MeasuredCheck, thresholds: Thresholds) -> Outcome {
 // Judges a file by its unrounded statistics. Also returns what to store, unless that isn't
 // wanted or the file couldn't be read.
 fn scan_file(file: cli.File, thresholds: Thresholds, is_saving: Bool) -> (Outcome, Entry?) {
+  // The outcome is that of the file's own scan, and it's rejected only if that couldn't be had.
+  claim before read_scan(path) { path == file.path() }
+  claim read_scan.calls.size == 1
+  claim (result.0 is :rejected(_)) == read_scan failed _
+  claim every read_scan(_) returned scan {
+    result.0 == examine(statistics.measure(scan), thresholds)
+  }
+
+  // What's stored is that scan's statistics, and a review of it has the same outcome.
+  claim if is_saving { (result.1 is none) == read_scan failed io.Error(_) }
+  claim if result.1 is some(entry) {
+    entry.name == file.text() and review_entry(entry, thresholds) == result.0
+  }
+
+  claim every read_scan(_) returned scan {
+    if result.1 is some(entry) {
+      entry.content == :measured(batches.store(statistics.measure(scan)))
+    }
+  }
+
   name: Text = file.text()
   scan = read_scan(file.path()) catch e {
     return match e {
@@ -120,19 +140,77 @@ fn scan_file(file: cli.File, thresholds: Thresholds, is_saving: Bool) -> (Outcom
   }
 
   check = statistics.measure(scan)
+  proof a_review_finds_what_a_scan_would(name, check, thresholds)
   entry = if is_saving { Entry { name, content: :measured(batches.store(check)) } } else { none }
   (examine(check, thresholds), entry)
+}
+
+// Returns each file's outcome, and the entries that there are to store.
+fn scan_files(
+  files: [cli.File],
+  thresholds: Thresholds,
+  is_saving: Bool,
+) -> (List<(Text, Outcome)>, List<Entry>) {
+  // Each file has its own outcome, under its own name and in its own place.
+  claim result.0.size == files.size
+  claim every index, file in files {
+    result.0[index].0 == file.text() and any scan_file(scanned, used, _) returned found {
+      scanned == file and used == thresholds and found.0 == result.0[index].1
+    }
+  }
+
+  // Each has an entry too, unless one couldn't be read, and a review of it has the same outcome.
+  claim if is_saving {
+    (result.1.size == files.size) == read_scan never failed io.Error(_)
+  }
+
+  claim if result.1.size == files.size {
+    every index, entry in result.1 {
+      result.0[index].0 == entry.name and result.0[index].1 == review_entry(entry, thresholds)
+    }
+  }
+
+  var outcomes = List<(Text, Outcome)>(), entries = List<Entry>()
+  results = cores.map(files, file => scan_file(file, thresholds, is_saving))
+  prove every index, file in files {
+    any scan_file(scanned, used, _) returned found {
+      scanned == file and used == thresholds and found == results[index]
+    }
+  }
+
+  prove every index, file in files {
+    if results[index].1 is some(entry) {
+      entry.name == file.text() and review_entry(entry, thresholds) == results[index].0
+    }
+  }
+
+  prove if is_saving {
+    (every found in results { found.1 is not none }) == read_scan never failed io.Error(_)
+  }
+
+  spec all = results
+  for index, (outcome, entry) in take results {
+    invariant outcomes.size == index and entries.size <= index
+    invariant every i in 0..index {
+      outcomes[i].0 == files[i].text() and outcomes[i].1 == all[i].0
+    }
+
+    invariant (entries.size == index) == every i in 0..index { all[i].1 is not none }
+    invariant if entries.size == index {
+      every i in 0..index { all[i].1 == entries[i] }
+    }
+
+    outcomes.push((files[index].text(), outcome))
+    if entry is some(stored) { entries.push(stored) }
+  }
+
+  (outcomes, entries)
 }
 
 fn scan_batch(files: [cli.File], save: cli.File?, judging: Judging) -> u8 {
   if save is some(target) { check_replaceable(target) }
   thresholds = judging.thresholds(verdicts.defaults)
-  var outcomes = List<(Text, Outcome)>(), entries = List<Entry>()
-  results = cores.map(files, file => scan_file(file, thresholds, save is not none))
-  for index, (outcome, entry) in take results {
-    outcomes.push((files[index].text(), outcome))
-    if entry is some(stored) { entries.push(stored) }
-  }
+  (outcomes, entries) = scan_files(files, thresholds, save is not none)
 
   // This comes before the report, which ends the program if its reader has gone.
   if save is some(target) {
@@ -181,10 +259,25 @@ fn review_batch(batch: Batch, judging: Judging) -> u8 {
 }
 
 fn review_entry(entry: Entry, thresholds: Thresholds) -> Outcome {
+  // Any batch that decodes can be reviewed, whoever wrote it.
+  claim never panics
+  claim terminates
+
   match entry.content {
     :measured(stored) => examine(stored.load(), thresholds)
     :rejected(reason) => :rejected(reason)
   }
+}
+
+pub proof fn a_review_finds_what_a_scan_would(
+  name: Text,
+  check: MeasuredCheck,
+  thresholds: Thresholds,
+) {
+  claim review_entry(Entry { name, content: :measured(batches.store(check)) }, thresholds)
+    == examine(check, thresholds)
+
+  batches.storing_keeps_every_verdict(check, thresholds)
 }
 
 // Returns the exit code.

@@ -149,6 +149,29 @@ test "the threshold for the backdrop decides whether a gray corner is torn" with
   })
 }
 
+test "every file of a large batch is reported and saved, in the order given" with scenarios {
+  count = each(4, 5, 70)
+  with_tool(() => {
+    var names = "", stdout = "{default_heading}\n"
+    for number in reverse 0..count {
+      (contents, lines) = match number % 3 {
+        0 => (blank_scan(), "usable")
+        1 => (Scan { width: 1, height: 1, pixels: [0] }.encode(), "unusable\n  too dark (1 tile)")
+        else => (List<u8>(), "rejected: it doesn't start with a scan's header")
+      }
+
+      write_file("check{number}", contents)
+      names.add(" check{number}")
+      stdout.add("check{number}: {lines}\n")
+    }
+
+    stdout.add("{(count + 2) / 3} usable, {(count + 1) / 3} unusable, {count / 3} rejected\n")
+    expected = CommandResult { exit_code: 2, stdout }
+    expect run_command("scan{names} --brief --save batch") == expected
+    expect run_command("review batch --brief") == expected
+  })
+}
+
 test "a mean that's just under a threshold is still under it in a review" with scenarios {
   with_tool(() => {
     pixels = List.filled(255, u8(110)) + [109]
