@@ -166,7 +166,11 @@ fn scan_files(
 
   claim if result.1.size == files.size {
     every index, entry in result.1 {
-      result.0[index].0 == entry.name and result.0[index].1 == review_entry(entry, thresholds)
+      result.0[index].0 == entry.name
+        and result.0[index].1 == review_entry(entry, thresholds)
+        and any scan_file(scanned, _, _) returned found {
+          scanned == files[index] and found.1 == entry
+        }
     }
   }
 
@@ -208,6 +212,35 @@ fn scan_files(
 }
 
 fn scan_batch(files: [cli.File], save: cli.File?, judging: Judging) -> u8 {
+  // The report is of all the files, and its exit code is the command's.
+  claim before print_report(outcomes, used, is_brief) {
+    used == judging.thresholds(verdicts.defaults)
+      and is_brief == judging.brief
+      and any scan_files(given, judged_by, _) returned scanned {
+        given == files and judged_by == used and scanned.0 == outcomes
+      }
+  }
+
+  claim if succeeds {
+    print_report.calls.size == 1 and print_report returned result
+  }
+
+  // A batch that's asked for is saved, unless a file couldn't be read or the command fails.
+  claim if succeeds and save is some(target) and read_scan never failed io.Error(_) {
+    any io.save(path, _, _) returned _ { path == target.path() }
+  }
+
+  // What's saved reads back as the files' entries and the report's thresholds, and a review of it
+  // has the report's outcomes.
+  claim before print_report(outcomes, used, _) {
+    every io.save(_, saved, _) returned _ {
+      batches.decode(saved) returns batch
+        and batch.thresholds == used
+        and review_entries(batch.entries, used) == outcomes
+        and any scan_files(_, _, _) returned scanned { scanned.1 == batch.entries }
+    }
+  }
+
   if save is some(target) { check_replaceable(target) }
   thresholds = judging.thresholds(verdicts.defaults)
   (outcomes, entries) = scan_files(files, thresholds, save is not none)
@@ -216,7 +249,9 @@ fn scan_batch(files: [cli.File], save: cli.File?, judging: Judging) -> u8 {
   if save is some(target) {
     // A mistyped name or a failing disk mustn't cost the clerk an earlier batch.
     if entries.size == files.size {
-      io.save(target.path(), Batch { thresholds, entries }.encode())
+      batch = Batch { thresholds, entries }
+      proof batches.a_batch_reads_back(batch)
+      io.save(target.path(), batch.encode())
     } else {
       io.print_error("checkscan: nothing was saved, since a file couldn't be read")
     }
@@ -244,6 +279,16 @@ fn starts_as_batch(path: Path) -> Bool {
 }
 
 fn read_batch(file: cli.File) -> Batch {
+  claim if succeeds {
+    any io.read(path, _) returned saved {
+      path == file.path() and batches.decode(saved) returns batch and batch == result
+    }
+  }
+
+  claim every io.read(_, _) returned saved {
+    if batches.decode(saved) succeeds { succeeds }
+  }
+
   contents = io.read(file.path())
   batches.decode(contents) catch problem {
     fail Refusal { name: file.text(), reason: problem.message }
@@ -251,11 +296,25 @@ fn read_batch(file: cli.File) -> Batch {
 }
 
 fn review_batch(batch: Batch, judging: Judging) -> u8 {
-  claim before print_report(_, used, _) { used == judging.thresholds(batch.thresholds) }
+  claim before print_report(outcomes, used, is_brief) {
+    used == judging.thresholds(batch.thresholds)
+      and is_brief == judging.brief
+      and outcomes == review_entries(batch.entries, used)
+  }
+
+  claim print_report.calls.size == 1 and print_report returned result
 
   thresholds = judging.thresholds(batch.thresholds)
-  outcomes = parallel.map(batch.entries, entry => (entry.name, review_entry(entry, thresholds)))
-  print_report(outcomes, thresholds, judging.brief)
+  print_report(review_entries(batch.entries, thresholds), thresholds, judging.brief)
+}
+
+fn review_entries(entries: [Entry], thresholds: Thresholds) -> List<(Text, Outcome)> {
+  claim result.size == entries.size
+  claim every index, entry in entries {
+    result[index].0 == entry.name and result[index].1 == review_entry(entry, thresholds)
+  }
+
+  parallel.map(entries, entry => (entry.name, review_entry(entry, thresholds)))
 }
 
 fn review_entry(entry: Entry, thresholds: Thresholds) -> Outcome {
@@ -285,6 +344,12 @@ fn print_report(outcomes: [(Text, Outcome)], thresholds: Thresholds, is_brief: B
   claim (result == 0) == every named in outcomes { report.is_usable(named.1) }
   claim result == report.exit_code_for(outcomes)
 
+  // It prints the heading, each file's lines in order, the summary and nothing else.
+  claim Console.print.calls.map(call => call.args.t)
+    == [report.heading(thresholds)]
+      + outcomes.map(named => report.describe(named.0, named.1, is_brief))
+      + [report.Tally.of(outcomes).summary()]
+
   Console.print(report.heading(thresholds))
   for (name, outcome) in outcomes { Console.print(report.describe(name, outcome, is_brief)) }
   tally = report.Tally.of(outcomes)
@@ -303,6 +368,21 @@ fn print_tiles(batch: Batch, name: Str) {
 }
 
 fn run(command: Command) -> u8 {
+  // Each command gets its own options, and decides the exit code.
+  claim if succeeds and command is :scan(files, saving, judging) {
+    any scan_batch(given, save, options) returned code {
+      given == files and save == saving.save and identical(options, judging) and code == result
+    }
+  }
+
+  claim if succeeds and command is :review(file, judging) {
+    any read_batch(given) returned batch {
+      given == file and any review_batch(reviewed, options) returned code {
+        reviewed == batch and identical(options, judging) and code == result
+      }
+    }
+  }
+
   match command {
     :scan(files, saving, judging) => scan_batch(files, saving.save, judging)
     :review(file, judging) => review_batch(read_batch(file), judging)
@@ -318,6 +398,9 @@ fn run(command: Command) -> u8 {
 }
 
 fn main() -> u8 {
+  claim every run(_) returned code { result == code }
+  claim if run failed _ { result == 2 }
+
   command = cli.read<Command>("checkscan") catch e { return cli.report(e) }
   run(command) catch e { io.report(2, "checkscan: {e}") }
 }
