@@ -22,6 +22,6 @@
 - A rejected file doesn't stop the others from being examined. It's stored with the batch, and a review reports it again.
 - If a file can't be read at all, the report is printed but nothing is saved.
 - Scans have to be ordinary files, and not pipes.
-- `--save` only replaces an earlier batch or an empty file, and `sample` replaces nothing.
+- `--save` only replaces an earlier batch or an empty file, and `sample` replaces nothing. The name is checked before the scans are read, and again as the batch is saved.
 - A review uses the thresholds of the batch's scan, apart from any that it's given.
 - `tiles` takes a check's name as it was given to `scan`.

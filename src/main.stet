@@ -227,13 +227,13 @@ fn scan_batch(files: [cli.File], save: cli.File?, judging: Judging) -> u8 {
 
   // A batch that's asked for is saved, unless a file couldn't be read or the command fails.
   claim if succeeds and save is some(target) and read_scan never failed io.Error(_) {
-    any io.save(path, _, _) returned _ { path == target.path() }
+    any save_batch(file, _) returned _ { file == target }
   }
 
   // What's saved reads back as the files' entries and the report's thresholds, and a review of it
   // has the report's outcomes.
   claim before print_report(outcomes, used, _) {
-    every io.save(_, saved, _) returned _ {
+    every save_batch(_, saved) returned _ {
       batches.decode(saved) returns batch
         and batch.thresholds == used
         and review_entries(batch.entries, used) == outcomes
@@ -251,13 +251,30 @@ fn scan_batch(files: [cli.File], save: cli.File?, judging: Judging) -> u8 {
     if entries.size == files.size {
       batch = Batch { thresholds, entries }
       proof batches.a_batch_reads_back(batch)
-      io.save(target.path(), batch.encode())
+      save_batch(target, batch.encode())
     } else {
       io.print_error("checkscan: nothing was saved, since a file couldn't be read")
     }
   }
 
   print_report(outcomes, thresholds, judging.brief)
+}
+
+// A scan may have taken the name while the others were being examined, so it's checked again.
+fn save_batch(target: cli.File, contents: [u8]) {
+  claim if succeeds {
+    (any io.save_new(path, saved, _) returned _ { path == target.path() and saved == contents })
+      or any io.save(path, saved, _) returned _ { path == target.path() and saved == contents }
+  }
+
+  if not io.exists(target.path()) and save_if_free(target.path(), contents) { return }
+  check_replaceable(target)
+  io.save(target.path(), contents)
+}
+
+fn save_if_free(path: Path, contents: [u8]) -> Bool {
+  io.save_new(path, contents) catch io.Error { reason: :exists, .. } { return false }
+  true
 }
 
 // Only an earlier batch or an empty file may be replaced, so a slip like `--save *.scan` loses

@@ -233,6 +233,14 @@ test "two commands at once act as if one ran after the other" with scenarios {
   with_saved_batch(() => check_concurrent("scan b --save batch", other))
 }
 
+test "a scan that takes the batch's name meanwhile isn't replaced" with scenarios {
+  with_saved_batch(() => check_concurrent("scan a b --save late", "sample late --dpi 5"))
+}
+
+test "two scans can save a new batch of the same name at once" with scenarios {
+  with_saved_batch(() => check_concurrent("scan a --save new", "scan b --save new"))
+}
+
 test "a check's stored statistics can be printed" with scenarios {
   with_tool(() => {
     pixels = List.filled_by(17 * 17, at => if at % 17 < 4 { u8(0) } else { 200 })
