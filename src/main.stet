@@ -11,6 +11,9 @@ import ./scans { Scan }
 import ./statistics { MeasuredCheck }
 import ./verdicts { Thresholds }
 
+// The only way to replace a file is straight after `check_replaceable` has passed it.
+claim never uses files except [files.read, io.save_new, save_batch]
+
 // Finds check scans that are too dark, streaked, skewed or missing a corner.
 type Command =
   | scan(files: Files, Saving, Judging)  // examine scans
@@ -262,6 +265,11 @@ fn scan_batch(files: [cli.File], save: cli.File?, judging: Judging) -> u8 {
 
 // A scan may have taken the name while the others were being examined, so it's checked again.
 fn save_batch(target: cli.File, contents: [u8]) {
+  claim never uses files except [files.read, io.save_new, io.save]
+  claim before io.save(path, _, _) {
+    last check_replaceable(checked) returned _ and checked.path() == path
+  }
+
   claim if succeeds {
     (any io.save_new(path, saved, _) returned _ { path == target.path() and saved == contents })
       or any io.save(path, saved, _) returned _ { path == target.path() and saved == contents }
@@ -280,9 +288,16 @@ fn save_if_free(path: Path, contents: [u8]) -> Bool {
 // Only an earlier batch or an empty file may be replaced, so a slip like `--save *.scan` loses
 // nothing.
 fn check_replaceable(target: cli.File) {
+  // No file that starts as a scan does is passed, even a damaged one.
+  claim never uses files except [files.read]
+  claim every contents: List<u8> {
+    if succeeds and io.holds(target.path().display(), contents) and contents.starts_with("CKS1") {
+      any io.stat(path) returned found { path == target.path() and found is none }
+    }
+  }
+
   existing = io.stat(target.path()) else return
-  is_replaceable = existing.kind is :file and (existing.size == 0 or starts_as_batch(target.path()))
-  if not is_replaceable {
+  if not (existing.kind is :file and is_empty_or_batch(io.open(target.path()))) {
     fail Refusal {
       name: target.text(),
       reason: "it isn't a file of stored statistics, so it won't be replaced",
@@ -290,9 +305,9 @@ fn check_replaceable(target: cli.File) {
   }
 }
 
-fn starts_as_batch(path: Path) -> Bool {
-  io.open(path).read_exact(0, batches.magic.size) is some(start)
-    and start.starts_with(batches.magic)
+fn is_empty_or_batch(file: io.File) -> Bool {
+  file.size() == 0
+    or (file.read_exact(0, batches.magic.size) is some(start) and start.starts_with(batches.magic))
 }
 
 fn read_batch(file: cli.File) -> Batch {

@@ -197,6 +197,21 @@ test "saving replaces an earlier batch, but never a scan" with scenarios {
   })
 }
 
+test "saving replaces an empty file, but no other that isn't a batch" with scenarios {
+  contents = each("C", "CKB", "CKS1", "CKB2 and more", "notes")
+  with_tool(() => {
+    write_file("a", blank_scan())
+    write_file("other", contents)
+    stderr = "checkscan: \"other\": it isn't a file of stored statistics, so it won't be replaced\n"
+    expect run_command("scan a --save other") == CommandResult { exit_code: 2, stderr }
+    expect read_file("other") == contents
+
+    write_file("other", "")
+    scanned = run_command("scan a --save other")
+    expect scanned.exit_code == 0 and run_command("review other") == scanned
+  })
+}
+
 test "a review refuses what isn't a batch" with scenarios {
   with_tool(() => {
     write_file("a", blank_scan())

@@ -25,5 +25,14 @@ printf 'CKS1\002\000\001\000\377' > short.scan
 expect_exit 2 "$PROGRAM" scan short.scan
 expect_text out 'its header calls for 10 bytes, but the file has 9'
 
+# A link doesn't get round the check that a scan isn't replaced, and one that leads nowhere is free.
+cp white.scan kept.scan
+ln -s white.scan link
+expect_exit 2 "$PROGRAM" scan kept.scan --save link
+cmp white.scan kept.scan
+ln -s new.stats dangling
+expect_exit 0 "$PROGRAM" scan white.scan --save dangling
+expect_exit 0 "$PROGRAM" review new.stats
+
 expect_exit 0 "$PROGRAM" --help
 expect_text out usage
