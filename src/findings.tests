@@ -9,12 +9,13 @@ fn check_from(picture: [Str]) -> JudgedCheck {
 }
 
 // `.` is paper, `d` is dark paper and `#` is backdrop. `x` is print with no direction. `-` and `|`
-// are square edges, and `/` and `c` are ones that are turned counterclockwise and clockwise.
+// are square edges, and `/` and `c` are ones that are turned counterclockwise and clockwise. `~` is
+// only turned by a strict threshold for skew, and `=` is only level by a lenient one.
 fn verdict_for(symbol: u8) -> Verdict {
   edge: verdicts.Edge = match symbol {
-    '-' => :level
+    '-' | '=' => :level
     '|' => :upright
-    '/' => :counterclockwise
+    '/' | '~' => :counterclockwise
     'c' => :clockwise
     else => :no_edge
   }
@@ -24,11 +25,20 @@ fn verdict_for(symbol: u8) -> Verdict {
     is_backdrop: symbol == '#',
     is_flat: symbol is '.' | 'd' | '#',
     edge,
-    standard_edge: edge,
+    standard_edge: match symbol {
+      '~' => :level
+      '=' => :counterclockwise
+      else => edge
+    },
   }
 }
 
 fn JudgedCheck.flaws(self) -> List<Flaw> { @findings().map(finding => finding.flaw) }
+
+// The same, for a check whose last column and row of tiles are partial.
+fn flaws_at_size(width: Int, height: Int, picture: [Str]) -> List<Flaw> {
+  JudgedCheck { ..check_from(picture), grid: Grid { width, height } }.flaws()
+}
 
 fn flaws_of(sample: Sample) -> List<Flaw> {
   check = statistics.measure(sample.draw())
@@ -54,6 +64,12 @@ test "a partial tile counts by its area" {
   expect JudgedCheck { ..check_from(["d."]), grid }.flaws() == [:too_dark]
 }
 
+test "a check isn't too dark if a pixel less than half of it is" {
+  expect flaws_at_size(32, 1, ["d."]) == [:too_dark]
+  expect flaws_at_size(33, 1, ["d.."]) == []
+  expect flaws_at_size(1, 33, ["d", ".", "."]) == []
+}
+
 test "a streak runs from side to side, either way" {
   expect check_from(["...", "---", "..."]).findings() == [
     Finding {
@@ -72,6 +88,26 @@ test "print and the paper's own edge aren't streaks" {
   expect check_from(["#######", "-------", ".......", "......."]).streak_tiles(:across) == []
 }
 
+test "half of a streak's line has to be on paper" {
+  expect check_from(["###...", "###---", "###..."]).streak_tiles(:across).size == 6
+  expect check_from(["####...", "####---", "####..."]).streak_tiles(:across) == []
+}
+
+test "a quarter of a streak's tiles have to run along it" {
+  expect check_from(["....", "x|/-", "...."]).flaws() == [:streaked(:across)]
+  expect check_from([".....", "x||x-", "....."]).flaws() == []
+}
+
+test "a streak is sought from the second tile of paper on each side" {
+  expect check_from(["###", "...", "---", "...", "###"]).streak_tiles(:across).size == 3
+  expect check_from(["###", "---", "...", "---", "###"]).streak_tiles(:across) == []
+}
+
+test "blank paper clears a line even if it's dark, but not at the paper's edge" {
+  expect check_from([".....", "----d", "....."]).flaws() == []
+  expect check_from(["....#", "----.", "....."]).streak_tiles(:across).size == 5
+}
+
 test "a sample's streak is found on blank paper, through print and between two tiles" {
   expect flaws_of(Sample { streak: [each(u16(90), 247, 191)], dpi: 100 }) == [:streaked(:across)]
 }
@@ -88,6 +124,27 @@ test "a check is skewed when most of its edges are turned one way" {
 
 test "a tie, edges that disagree and a single stroke aren't skew" {
   expect check_from([each("//-|", "//cc", "/..."), "....", "...."]).flaws() == []
+}
+
+test "one more turned edge than square ones is skew" {
+  expect check_from(["////.", "|--|.", "....."]).flaws() == []
+  expect check_from(["/////", "|--|.", "....."]).flaws() == [:skewed(:counterclockwise)]
+}
+
+test "turned edges have to reach halfway along the longer side" {
+  expect check_from(["///..."]).flaws() == [:skewed(:counterclockwise)]
+  expect check_from(["///...."]).flaws() == []
+  expect check_from(["c", "c", ".", "."]).flaws() == [:skewed(:clockwise)]
+  expect check_from(["c", "c", ".", ".", "."]).flaws() == []
+}
+
+test "the threshold for skew has no say in streaks or tears" {
+  expect check_from(["~~..", "....", "...."]).flaws() == [:skewed(:counterclockwise)]
+  expect check_from(["....", "~~~~", "...."]).flaws() == [:streaked(:across)]
+  expect check_from(["....", "====", "...."]).flaws() == []
+  expect check_from(["#~~.", "....", "...."]).flaws()
+    == [:skewed(:counterclockwise), :torn(:top_left)]
+  expect check_from(["#==.", "....", "...."]).flaws() == []
 }
 
 test "a streak doesn't outvote the skew" {
@@ -110,6 +167,42 @@ test "a torn corner is the backdrop that reaches in from it" {
 test "a sliver of a tile isn't a tear" {
   expect JudgedCheck { ..check_from(["...", "..#"]), grid: Grid { width: 33, height: 17 } }.flaws()
     == []
+}
+
+test "a tear reaches in for a 25th of the longer side" {
+  expect flaws_at_size(50, 18, ["....", "...#"]) == [:torn(:bottom_right)]
+  expect flaws_at_size(51, 18, ["....", "...#"]) == []
+  expect flaws_at_size(18, 50, ["..", "..", "..", ".#"]) == [:torn(:bottom_right)]
+  expect flaws_at_size(18, 51, ["..", "..", "..", ".#"]) == []
+}
+
+test "in a turned check, a tear is over 24 pixels deeper than the opposite corner" {
+  skewed = Flaw.skewed(:counterclockwise)
+  one_corner = [".///..", "......", "......", "......", "....#.", ".....#"]
+  expect flaws_at_size(88, 88, one_corner) == [skewed]
+  expect flaws_at_size(89, 89, one_corner) == [skewed, :torn(:bottom_right)]
+
+  both_corners = ["#///..", "......", "......", "...#..", "....#.", ".....#"]
+  expect flaws_at_size(88, 88, both_corners) == [skewed]
+  expect flaws_at_size(89, 89, both_corners) == [skewed, :torn(:bottom_right)]
+}
+
+test "only the opposite corner excuses a turned check's backdrop" {
+  skewed = Flaw.skewed(:counterclockwise)
+  expect check_from(["#///..", ".#....", "......", "......", "....#.", ".....#"]).flaws()
+    == [skewed]
+  expect check_from(["..///#", "....#.", "......", "......", ".#....", "#....."]).flaws()
+    == [skewed]
+  expect check_from(["#///.#", ".#..#.", "......", "......", "......", "......"]).flaws()
+    == [skewed, :torn(:top_left), :torn(:top_right)]
+}
+
+test "a straight check can be torn at opposite corners" {
+  expect check_from(["#..", "...", "..#"]).flaws() == [:torn(:top_left), :torn(:bottom_right)]
+}
+
+test "corners aren't judged in a check that's too dark" {
+  expect check_from(["#d", ".."]).flaws() == [:too_dark]
 }
 
 test "each of a sample's corners can be torn" {

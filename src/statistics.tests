@@ -39,6 +39,16 @@ test "edges that cross have no direction" {
   expect tiles_of(scan)[0].direction is none
 }
 
+test "edges have a direction once more than four fifths of their energy agrees" {
+  expect edge_direction(Sums { xx: 1000, yy: 9000 }) is none
+  expect edge_direction(Sums { xx: 1000, yy: 9001 }) == 0.0
+  expect edge_direction(Sums { xx: 9000, yy: 1000 }) is none
+  expect edge_direction(Sums { xx: 9001, yy: 1000 }) == 90.0
+  expect edge_direction(Sums { xx: 5000, yy: 5000, xy: each(4000, -4000) }) is none
+  expect edge_direction(Sums { xx: 5000, yy: 5000, xy: 4001 }) == 45.0
+  expect edge_direction(Sums { xx: 5000, yy: 5000, xy: -4001 }) == 135.0
+}
+
 test "the mean and the spread match their definitions" (width: u8, height: u8, grays: List<u8>) {
   if grays.is_empty() { return }
   scan = draw(1 + width % 40, 1 + height % 40, (x, y) => grays[(x + 7 * y) % grays.size])
