@@ -164,6 +164,12 @@ test "a torn corner is the backdrop that reaches in from it" {
     == [Finding { flaw: :torn(:bottom_right), tiles }]
 }
 
+test "a tear's tiles reach twice as far along the sides as along the diagonal" {
+  tiles = List.filled_by(3, column => Place { row: 0, column })
+  expect check_from(["####.", ".....", "....."]).findings()
+    == [Finding { flaw: :torn(:top_left), tiles }]
+}
+
 test "a sliver of a tile isn't a tear" {
   expect JudgedCheck { ..check_from(["...", "..#"]), grid: Grid { width: 33, height: 17 } }.flaws()
     == []

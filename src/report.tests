@@ -7,6 +7,14 @@ test "tiles are listed as ranges, and like rows are joined" {
     == ["    rows 0-1: columns 0-1, 3", "    row 2: column 5", "    row 4: column 5"]
 }
 
+test "each flaw has its own title" {
+  expect title(:streaked(:across)) == "streaked across"
+    and title(:streaked(:down)) == "streaked down"
+  expect title(:skewed(:clockwise)) == "skewed clockwise"
+  expect title(:skewed(:counterclockwise)) == "skewed counterclockwise"
+  expect title(:torn(:bottom_left)) == "torn at the bottom left"
+}
+
 test "a file's name can't forge a line" {
   expect describe("a: usable\nb", :rejected("bad"), is_brief: false).lines().size == 1
 }

@@ -17,6 +17,18 @@ test "edges are sorted by how they've been turned" {
   expect edge_at(each(45.0, 87.99, 135.0, 177.99)) == :clockwise
 }
 
+test "the standard edge turns at two degrees, whatever the threshold for skew" {
+  thresholds = Thresholds { ..defaults, skew: snap_tilt(each(0.125, 44.9)) }
+  tile = Statistics { mean: 200.0, spread: 50.0, direction: 1.99 }
+  expect judge(tile, thresholds).standard_edge == :level
+  expect judge(Statistics { ..tile, direction: 2.0 }, thresholds).standard_edge == :counterclockwise
+}
+
+test "a tile whose mean is just on the backdrop's threshold has paper in it" {
+  expect not judge(Statistics { mean: 60.0, spread: 0.0, direction: none }, defaults).is_backdrop
+  expect judge(Statistics { mean: 59.999, spread: 0.0, direction: none }, defaults).is_backdrop
+}
+
 test "a snapped tilt is exact on every side" (degrees: Tilt) {
   tilt = halves.value(snap_tilt(degrees))
   expect degrees - 0.125 < tilt <= degrees
