@@ -350,7 +350,7 @@ fn review_entries(entries: [Entry], thresholds: Thresholds) -> List<(Text, Outco
 }
 
 fn review_entry(entry: Entry, thresholds: Thresholds) -> Outcome {
-  // Any batch that decodes can be reviewed, whoever wrote it.
+  // Any entry that decodes can be judged, whoever wrote it.
   claim never panics
   claim terminates
 
