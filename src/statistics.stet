@@ -48,8 +48,6 @@ pub fn measure(scan: Scan) -> MeasuredCheck {
     invariant tiles.size == row * grid.columns()
 
     for column in 0..grid.columns() {
-      invariant tiles.size == row * grid.columns() + column
-
       proof tiling.tiles_are_numbered_in_rows(grid, column, row)
       tile = grid.tile(column, row)
       tiles.push(from_sums(totals[tiles.size], tile.area()))

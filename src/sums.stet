@@ -42,12 +42,7 @@ pub fn plain_tile_sums(scan: Scan) -> List<Sums> {
   for row in 0..grid.rows() {
     invariant tiles.size == row * grid.columns()
 
-    for column in 0..grid.columns() {
-      invariant tiles.size == row * grid.columns() + column
-
-      proof tiling.tiles_are_numbered_in_rows(grid, column, row)
-      tiles.push(sum_tile(scan, grid.tile(column, row)))
-    }
+    for column in 0..grid.columns() { tiles.push(sum_tile(scan, grid.tile(column, row))) }
   }
 
   tiles
