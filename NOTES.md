@@ -14,13 +14,15 @@
 
 ## Other rules
 - Statistics are stored rounded down, since the nearest 16-bit float could cross a threshold. A statistic that equals a threshold isn't below it.
-- A tile's spread is its standard deviation. Its direction is in degrees counterclockwise of level, from 0 to 180, and it has none if its edges don't agree.
+- A tile's spread is its standard deviation. Its direction is in degrees counterclockwise of level, from 0 to 180, and it has none unless more than four fifths of its edges' energy agrees.
 - The outermost tile of paper on each side isn't searched for streaks, since the paper's own edge looks like one. A printed line that runs to within a tile of both ends counts as a streak.
+- At least half of a streak's line has to be on the paper that's searched.
 - Skew needs enough turned edges to reach halfway along the check. Streaks don't count as edges.
 - Corners aren't judged in a check that's too dark.
 - In a check that's turned 2 degrees or more, a corner is only torn if it's over 24 pixels deeper than the opposite one. So a badly skewed check's tear may not show until it's scanned straight.
 - A rejected file doesn't stop the others from being examined. It's stored with the batch, and a review reports it again.
 - If a file can't be read at all, the report is printed but nothing is saved.
+- If the batch can't be saved, the command fails and prints no report.
 - Scans have to be ordinary files, and not pipes.
 - `--save` only replaces an earlier batch or an empty file, and `sample` replaces nothing. The name is checked before the scans are read, and again as the batch is saved.
 - A review uses the thresholds of the batch's scan, apart from any that it's given.
