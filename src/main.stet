@@ -430,6 +430,11 @@ fn run(command: Command) -> u8 {
 }
 
 fn main() -> u8 {
+  claim run called or cli.read<Command>(_, _, _, _, _) failed _
+  claim before run(command) {
+    any cli.read<Command>(_, _, _, _, _) returned given { identical(given, command) }
+  }
+
   claim every run(_) returned code { result == code }
   claim if run failed _ { result == 2 }
 
