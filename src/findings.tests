@@ -112,6 +112,11 @@ test "a sample's streak is found on blank paper, through print and between two t
   expect flaws_of(Sample { streak: [each(u16(90), 247, 191)], dpi: 100 }) == [:streaked(:across)]
 }
 
+test "a wide streak is found when both of its sides fall between tiles" {
+  streak = List.filled_by(16, line => u16(80 + line))
+  expect flaws_of(Sample { streak, dpi: 100 }) == [:streaked(:across)]
+}
+
 test "a check is skewed when most of its edges are turned one way" {
   expect check_from(["....", "//-.", "...."]).findings() == [
     Finding {
