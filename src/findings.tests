@@ -1,4 +1,5 @@
 import ./samples { Sample }
+import ./scans { Scan }
 import ./statistics
 import ./verdicts
 
@@ -40,9 +41,22 @@ fn flaws_at_size(width: Int, height: Int, picture: [Str]) -> List<Flaw> {
   JudgedCheck { ..check_from(picture), grid: Grid { width, height } }.flaws()
 }
 
-fn flaws_of(sample: Sample) -> List<Flaw> {
-  check = statistics.measure(sample.draw())
+fn flaws_in(scan: Scan) -> List<Flaw> {
+  check = statistics.measure(scan)
   JudgedCheck { grid: check.grid, verdicts: verdicts.judge_all(check, verdicts.defaults) }.flaws()
+}
+
+fn flaws_of(sample: Sample) -> List<Flaw> { flaws_in(sample.draw()) }
+
+// Draws a scan along an axis. `gray` is given the line of pixels, and how far along it a pixel is.
+fn draw(axis: Axis, lines: Int, length: Int, gray: fn(Int, Int) -> Int) -> Scan {
+  (width, height) = if axis is :across { (length, lines) } else { (lines, length) }
+  pixels = List.filled_by(width * height, at => {
+    (x, y) = (at % width, at / width)
+    u8(if axis is :across { gray(y, x) } else { gray(x, y) })
+  })
+
+  Scan { width, height, pixels }
 }
 
 test "a clean sample has no findings" { expect flaws_of(Sample { dpi: 100 }) == [] }
@@ -115,6 +129,20 @@ test "a sample's streak is found on blank paper, through print and between two t
 test "a wide streak is found when both of its sides fall between tiles" {
   streak = List.filled_by(16, line => u16(80 + line))
   expect flaws_of(Sample { streak, dpi: 100 }) == [:streaked(:across)]
+}
+
+test "a streak is found wherever it lies, however wide it is, and whether it's dark or light" {
+  axis = each(Axis.all)
+  (paper, streak) = each((225, 0), (225, 90), (225, 180), (150, 195))
+  for first in 16..=32 {
+    for thickness in 1..=33 {
+      scan = draw(axis, 144, 20, (line, _) => {
+        if first <= line < first + thickness { streak } else { paper }
+      })
+
+      expect (first, thickness, flaws_in(scan)) == (first, thickness, [:streaked(axis)])
+    }
+  }
 }
 
 test "a check is skewed when most of its edges are turned one way" {
