@@ -17,6 +17,7 @@
 - A tile's spread is its standard deviation. Its direction is in degrees counterclockwise of level, from 0 to 180, and it has none unless more than four fifths of its edges' energy agrees.
 - The outermost tile of paper on each side isn't searched for streaks, since the paper's own edge looks like one. A printed line that runs to within a tile of both ends counts as a streak.
 - At least half of a streak's line has to be on the paper that's searched.
+- A change of gray between two lines of tiles is judged where both tiles are flat, by the whole parts of their means. It has to show in all such pairs, and they have to make up a quarter of the line. Both lines are listed.
 - Skew needs enough turned edges to reach halfway along the check. Streaks don't count as edges.
 - Corners aren't judged in a check that's too dark.
 - In a check that's turned 2 degrees or more, a corner is only torn if it's over 24 pixels deeper than the opposite one. So a badly skewed check's tear may not show until it's scanned straight.

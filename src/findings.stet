@@ -2,9 +2,9 @@
 // gets the same verdicts gets the same findings.
 
 import ./tiling { Corner, Grid, tile_size }
-import ./verdicts { Edge, Verdict }
+import ./verdicts { Edge, Thresholds, Verdict }
 
-pub data JudgedCheck { grid: Grid, verdicts: List<Verdict> }
+pub data JudgedCheck { grid: Grid, thresholds: Thresholds, verdicts: List<Verdict> }
   where verdicts.size == grid.tile_count()
 
 // The way that a line of tiles runs.
@@ -107,7 +107,12 @@ fn Axis.place(self, line: Int, step: Int) -> Place {
 fn JudgedCheck.streak_tiles(self, axis: Axis) -> List<Place> {
   (line_count, length) = axis.lines_in(@grid)
   interiors = List.filled_by(length, step => @interior(axis, step))
-  is_streaked = List.filled_by(line_count, line => @is_streak(axis, line, interiors))
+  is_streaked = List.filled_by(line_count, line => {
+    @is_streak(axis, line, interiors)
+      or @is_seam(axis, line - 1, interiors)
+      or @is_seam(axis, line, interiors)
+  })
+
   @tiles_where(place => is_streaked[if axis is :across { place.row } else { place.column }])
 }
 
@@ -140,6 +145,29 @@ fn JudgedCheck.is_streak(self, axis: Axis, line: Int, interiors: [Interior]) -> 
   }
 
   2 * on_paper >= interiors.size and 4 * aligned >= interiors.size
+}
+
+// The side of a wide streak marks no tile if it falls between this line and the next. It shows as a
+// change of gray from one flat tile to the other, which is held to the same rule as a mark.
+fn JudgedCheck.is_seam(self, axis: Axis, line: Int, interiors: [Interior]) -> Bool {
+  require interiors.size == axis.lines_in(@grid).1
+  require every interior in interiors {
+    0 <= interior.first <= interior.last < axis.lines_in(@grid).0
+  }
+
+  claim never panics
+
+  var on_paper = 0, changed = 0
+  for step, interior in interiors {
+    if not (interior.first < line < interior.last - 1) { continue }
+    on_paper += 1
+    (tile, next) = (@at(axis.place(line, step)), @at(axis.place(line + 1, step)))
+    if not (tile.is_flat and next.is_flat) { continue }
+    if not @thresholds.tells_apart(tile.gray, next.gray) { return false }
+    changed += 1
+  }
+
+  2 * on_paper >= interiors.size and 4 * changed >= interiors.size
 }
 
 // A check is skewed if most of its straight edges are turned the same way, and there are enough of

@@ -6,7 +6,8 @@ import ./verdicts
 // Makes a check from a picture, which has a character for each tile.
 fn check_from(picture: [Str]) -> JudgedCheck {
   grid = Grid { width: 16 * picture[0].size, height: 16 * picture.size }
-  JudgedCheck { grid, verdicts: picture.join("").bytes.map(symbol => verdict_for(symbol)) }
+  judged = picture.join("").bytes.map(symbol => verdict_for(symbol))
+  JudgedCheck { grid, thresholds: verdicts.defaults, verdicts: judged }
 }
 
 // `.` is paper, `d` is dark paper and `#` is backdrop. `x` is print with no direction. `-` and `|`
@@ -22,6 +23,11 @@ fn verdict_for(symbol: u8) -> Verdict {
   }
 
   Verdict {
+    gray: match symbol {
+      '#' => 15
+      'd' => 90
+      else => 225
+    },
     is_dark: symbol is 'd' | '#',
     is_backdrop: symbol == '#',
     is_flat: symbol is '.' | 'd' | '#',
@@ -43,7 +49,8 @@ fn flaws_at_size(width: Int, height: Int, picture: [Str]) -> List<Flaw> {
 
 fn flaws_in(scan: Scan) -> List<Flaw> {
   check = statistics.measure(scan)
-  JudgedCheck { grid: check.grid, verdicts: verdicts.judge_all(check, verdicts.defaults) }.flaws()
+  judged = verdicts.judge_all(check, verdicts.defaults)
+  JudgedCheck { grid: check.grid, thresholds: verdicts.defaults, verdicts: judged }.flaws()
 }
 
 fn flaws_of(sample: Sample) -> List<Flaw> { flaws_in(sample.draw()) }
@@ -129,6 +136,30 @@ test "a sample's streak is found on blank paper, through print and between two t
 test "a wide streak is found when both of its sides fall between tiles" {
   streak = List.filled_by(16, line => u16(80 + line))
   expect flaws_of(Sample { streak, dpi: 100 }) == [:streaked(:across)]
+}
+
+test "a change of gray between two lines of tiles has both of them behind it" {
+  tiles = List.filled_by(4, at => Place { row: 2 + at / 2, column: at % 2 })
+  expect check_from(["..", "..", "..", "dd", "dd", ".."]).streak_tiles(:across) == tiles
+}
+
+test "a change of gray runs from side to side, and shows in a quarter of the tiles" {
+  expect check_from(["....", "....", "ddd.", "...."]).flaws() == []
+  expect check_from(["....", "....", "dxxx", "...."]).flaws() == [:streaked(:across)]
+  expect check_from([".....", ".....", "dxxxx", "....."]).flaws() == []
+}
+
+test "half of a change of gray has to be on paper, and clear of its outermost tiles" {
+  expect check_from(["##..", "##..", "##dd", "##.."]).streak_tiles(:across).size == 8
+  expect check_from(["###..", "###..", "###dd", "###.."]).streak_tiles(:across) == []
+  expect check_from(["dd", "..", "..", "..", "dd"]).flaws() == []
+}
+
+test "a change of gray counts between tiles just when it would in the middle of one" {
+  start = each(32, 40)
+  (gray, is_found) = each((205, true), (206, false))
+  scan = draw(:across, 96, 16, (line, _) => if start <= line < start + 16 { gray } else { 225 })
+  expect flaws_in(scan).has(:streaked(:across)) == is_found
 }
 
 test "a streak is found wherever it lies, however wide it is, and whether it's dark or light" {
@@ -262,7 +293,11 @@ test "every finding has tiles behind it, in any grid" (
   grid = Grid { width: 1 + width % 100, height: 1 + height % 100 }
   pattern = symbols.map(symbol => verdict_for(".d#x-|/c"[symbol])) + [verdict_for('.')]
   judged = List.filled_by(grid.tile_count(), index => pattern[index % pattern.size])
-  for finding in (JudgedCheck { grid, verdicts: judged }).findings() {
+  for finding in (JudgedCheck {
+    grid,
+    thresholds: verdicts.defaults,
+    verdicts: judged,
+  }).findings() {
     expect not finding.tiles.is_empty()
   }
 }

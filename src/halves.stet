@@ -65,6 +65,9 @@ pub fn round_down(amount: Amount) -> Half {
   bits
 }
 
+// Every whole amount is a 16-bit float, so rounding down first doesn't change the answer.
+pub fn whole_part(amount: Amount) -> u8 { u8(units(round_down(amount)) >> 24) }
+
 proof fn values_rise(first: Half, second: Half) {
   claim (first < second) == (value(first) < value(second))
 

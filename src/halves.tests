@@ -19,3 +19,10 @@ test "every 16-bit float is kept, and an amount just under it goes to the one be
     expect round_down(amount.nextafter(0.0)) == bits - 1
   }
 }
+
+test "an amount's whole part is exact on both sides of each whole number" {
+  for whole in 1..=255 {
+    expect whole_part(F64(whole)) == whole
+    expect whole_part(F64(whole).nextafter(0.0)) == whole - 1
+  }
+}

@@ -105,9 +105,8 @@ fn read_pixels(file: io.File, header: scans.Header) -> Scan {
 }
 
 fn examine(check: MeasuredCheck, thresholds: Thresholds) -> Outcome {
-  :examined(
-    JudgedCheck { grid: check.grid, verdicts: verdicts.judge_all(check, thresholds) }.findings()
-  )
+  judged = verdicts.judge_all(check, thresholds)
+  :examined(JudgedCheck { grid: check.grid, thresholds, verdicts: judged }.findings())
 }
 
 // Judges a file by its unrounded statistics. Also returns what to store, unless that isn't

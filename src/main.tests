@@ -149,6 +149,24 @@ test "the threshold for the backdrop decides whether a gray corner is torn" with
   })
 }
 
+test "the threshold for flat decides whether a change of gray is a streak" with scenarios {
+  with_tool(() => {
+    pixels = List.filled_by(32 * 80, at => if 32 <= at / 32 < 48 { u8(208) } else { 220 })
+    write_file("a", Scan { width: 32, height: 80, pixels }.encode())
+    expect run_command("scan a --save batch").exit_code == 0
+    stdout = """
+      thresholds: dark 110, backdrop 60, flat 6, skew 2
+      a: unusable
+        streaked across (6 tiles)
+          rows 1-3: columns 0-1
+      0 usable, 1 unusable, 0 rejected
+
+      """
+    expect run_command("scan a --flat 6") == CommandResult { exit_code: 1, stdout }
+    expect run_command("review batch --flat 6") == CommandResult { exit_code: 1, stdout }
+  })
+}
+
 test "every file of a large batch is reported and saved, in the order given" with scenarios {
   count = each(4, 5, 70)
   with_tool(() => {

@@ -28,8 +28,10 @@ pub fn snap_tilt(degrees: Tilt) -> Half { round_down((degrees * 8.0).floor() / 8
 pub type Edge = no_edge | level | upright | counterclockwise | clockwise
 
 // `edge` is judged by the threshold for skew. `standard_edge` is judged by the standard tilt, so
-// that changing that threshold doesn't change what counts as a streak or a tear.
+// that changing that threshold doesn't change what counts as a streak or a tear. `gray` is the
+// whole part of the mean, for comparing one tile with another.
 pub data Verdict {
+  gray: u8,
   is_dark: Bool,
   is_backdrop: Bool,
   is_flat: Bool,
@@ -41,12 +43,18 @@ pub fn judge(tile: Statistics, thresholds: Thresholds) -> Verdict {
   is_flat = is_below(tile.spread, thresholds.flat)
   direction = if is_flat { none } else { tile.direction }
   Verdict {
+    gray: halves.whole_part(tile.mean),
     is_dark: is_below(tile.mean, thresholds.dark),
     is_backdrop: is_below(tile.mean, thresholds.backdrop),
     is_flat,
     edge: edge_of(direction, halves.value(thresholds.skew)),
     standard_edge: edge_of(direction, standard_tilt),
   }
+}
+
+// Whether a tile that was half of each of these grays wouldn't be flat.
+pub fn Thresholds.tells_apart(self, first: u8, second: u8) -> Bool {
+  not is_below(F64(max(first, second) - min(first, second)) / 2.0, @flat)
 }
 
 fn edge_of(direction: Amount?, tilt: Amount) -> Edge {
