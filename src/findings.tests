@@ -280,6 +280,13 @@ test "each of a sample's corners can be torn" {
   expect flaws_of(Sample { tear: [corner], dpi: 100 }) == [:torn(corner)]
 }
 
+test "one bright pixel in the corner doesn't hide a tear" {
+  var scan = Sample { tear: [:bottom_right], dpi: 123 }.draw()
+  expect flaws_in(scan) == [:torn(:bottom_right)]
+  scan.pixels[scan.pixels.size - 1] = 255
+  expect flaws_in(scan) == [:torn(:bottom_right)]
+}
+
 test "a sample can have several flaws at once" {
   expect flaws_of(Sample { turn: 3.0, streak: [200], tear: [:bottom_right] })
     == [:streaked(:across), :skewed(:counterclockwise), :torn(:bottom_right)]
