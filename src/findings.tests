@@ -287,6 +287,38 @@ test "one bright pixel in the corner doesn't hide a tear" {
   expect flaws_in(scan) == [:torn(:bottom_right)]
 }
 
+test "a speck doesn't hide a tear, in any corner and whatever the last tile's size" {
+  (corner, partial, speck_size) = (each(Corner.all), each(1, 2, 5, 16), each(1, 3))
+  (width, height) = (400 + partial, 96 + partial)
+  for speck in [0, 1, 2, 15] {
+    scan = draw(:across, height, width, (y, x) => {
+      across = if corner.is_left { x } else { width - 1 - x }
+      down = if corner.is_top { y } else { height - 1 - y }
+      is_speck = speck <= min(across, down) and max(across, down) < speck + speck_size
+      if is_speck { 255 } else if across + down < 96 { 15 } else { 225 }
+    })
+
+    expect flaws_in(scan) == [:torn(corner)]
+  }
+}
+
+test "no one tile that's bright hides a tear" {
+  corner = each(Corner.all)
+  var check = check_from(List.filled(8, ".".repeat(50)[..]))
+  torn = check
+    .tiles_where(place => place.row + place.column <= 6)
+    .map(place => check.mirrored(place, corner))
+  for place in torn {
+    check.verdicts[place.row * 50 + place.column] = verdict_for('#')
+  }
+
+  for place in torn {
+    var specked = copy check
+    specked.verdicts[place.row * 50 + place.column] = verdict_for('x')
+    expect specked.flaws() == [:torn(corner)]
+  }
+}
+
 test "a sample can have several flaws at once" {
   expect flaws_of(Sample { turn: 3.0, streak: [200], tear: [:bottom_right] })
     == [:streaked(:across), :skewed(:counterclockwise), :torn(:bottom_right)]
