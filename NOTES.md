@@ -19,6 +19,7 @@
 - At least half of a streak's line has to be on the paper that's searched.
 - A change of gray between two lines of tiles is judged where both tiles are flat, by the whole parts of their means. It has to show in all such pairs, and they have to make up a quarter of the line. Both lines are listed.
 - Skew needs enough turned edges to reach halfway along the check. Streaks don't count as edges.
+- A light tile on a corner's diagonal is a speck, and doesn't end a tear, if the tiles on both of its inner sides are backdrop.
 - Corners aren't judged in a check that's too dark.
 - In a check that's turned 2 degrees or more, a corner is only torn if it's over 24 pixels deeper than the opposite one. So a badly skewed check's tear may not show until it's scanned straight.
 - A rejected file doesn't stop the others from being examined. It's stored with the batch, and a review reports it again.

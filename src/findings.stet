@@ -212,12 +212,20 @@ fn JudgedCheck.gap(self, corner: Corner) -> Gap {
   var tiles = 0, across = 0, down = 0
   while tiles < min(@grid.columns(), @grid.rows()) {
     place = @mirrored(Place { row: tiles, column: tiles }, corner)
-    if not @at(place).is_backdrop { break }
+    if not (@at(place).is_backdrop or @is_speck(corner, tiles)) { break }
     tile = @grid.tile(place.column, place.row)
     (tiles, across, down) = (tiles + 1, across + tile.width(), down + tile.height())
   }
 
   Gap { tiles, pixels: min(across, down) }
+}
+
+// A tile on a corner's diagonal isn't part of the check if there's backdrop next to it on both of
+// its inner sides. One pixel of dust can be enough to lighten a partial tile.
+fn JudgedCheck.is_speck(self, corner: Corner, depth: Int) -> Bool {
+  depth + 1 < min(@grid.columns(), @grid.rows())
+    and @at(@mirrored(Place { row: depth, column: depth + 1 }, corner)).is_backdrop
+    and @at(@mirrored(Place { row: depth + 1, column: depth }, corner)).is_backdrop
 }
 
 // Converts between counting from the top left and counting from the given corner.

@@ -289,7 +289,7 @@ test "one bright pixel in the corner doesn't hide a tear" {
 
 test "a speck doesn't hide a tear, in any corner and whatever the last tile's size" {
   (corner, partial, speck_size) = (each(Corner.all), each(1, 2, 5, 16), each(1, 3))
-  (width, height) = (400 + partial, 96 + partial)
+  (width, height) = (400 + partial, 160 + partial)
   for speck in [0, 1, 2, 15] {
     scan = draw(:across, height, width, (y, x) => {
       across = if corner.is_left { x } else { width - 1 - x }
@@ -300,6 +300,12 @@ test "a speck doesn't hide a tear, in any corner and whatever the last tile's si
 
     expect flaws_in(scan) == [:torn(corner)]
   }
+}
+
+test "a tile is only a speck if the backdrop cuts it off on both of its inner sides" {
+  expect check_from([".#..", "#...", "...."]).flaws() == [:torn(:top_left)]
+  expect check_from([".#..", "....", "...."]).flaws() == []
+  expect check_from(["....", "#...", "...."]).flaws() == []
 }
 
 test "no one tile that's bright hides a tear" {
