@@ -176,6 +176,11 @@ test "a streak is found wherever it lies, however wide it is, and whether it's d
   }
 }
 
+test "a soft edge isn't a streak when the last tile is one pixel thick" {
+  grays = List.filled(63, 225) + [180, 75]
+  expect flaws_in(draw(:across, 65, 32, (line, _) => grays[line])) == []
+}
+
 test "a check is skewed when most of its edges are turned one way" {
   expect check_from(["....", "//-.", "...."]).findings() == [
     Finding {
