@@ -181,6 +181,31 @@ test "a soft edge isn't a streak when the last tile is one pixel thick" {
   expect flaws_in(draw(:across, 65, 32, (line, _) => grays[line])) == []
 }
 
+// The gray at this depth in a scan, whose paper begins after a margin and fades in over some
+// pixels.
+fn soft_edge(depth: Int, margin: Int, fade: Int, paper: Int) -> Int {
+  15 + (paper - 15) * (depth - margin + 1).clamp(0, fade + 1) / (fade + 1)
+}
+
+test "the paper's edge is never a streak, whatever the scan's size, margin and sharpness" {
+  (axis, paper, fade) = (each(Axis.all), each(150, 225, 255), each(0..=4))
+  for lines in 113..=128 {
+    for margin in 0..=17 {
+      scan = draw(axis, lines, 16, (line, _) => {
+        soft_edge(min(line, lines - 1 - line), margin, fade, paper)
+      })
+
+      expect (lines, margin, flaws_in(scan).has(:streaked(axis))) == (lines, margin, false)
+    }
+  }
+}
+
+test "a streak is found in the last whole tile, beside a sliver of sharp paper" {
+  (axis, lines) = (each(Axis.all), each(65..=80))
+  scan = draw(axis, lines, 32, (line, _) => if line == 56 { 90 } else { 225 })
+  expect flaws_in(scan) == [:streaked(axis)]
+}
+
 test "a check is skewed when most of its edges are turned one way" {
   expect check_from(["....", "//-.", "...."]).findings() == [
     Finding {
