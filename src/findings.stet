@@ -104,6 +104,12 @@ fn Axis.place(self, line: Int, step: Int) -> Place {
   }
 }
 
+// How many lines of pixels run this way through a tile.
+fn Axis.thickness(self, grid: Grid, place: Place) -> Int {
+  tile = grid.tile(place.column, place.row)
+  if self is :across { tile.height() } else { tile.width() }
+}
+
 fn JudgedCheck.streak_tiles(self, axis: Axis) -> List<Place> {
   (line_count, length) = axis.lines_in(@grid)
   interiors = List.filled_by(length, step => @interior(axis, step))
@@ -124,8 +130,18 @@ fn JudgedCheck.interior(self, axis: Axis, step: Int) -> Interior {
   (line_count, _) = axis.lines_in(@grid)
   var first = 0, last = line_count - 1
   while first < last and @at(axis.place(first, step)).is_backdrop { first += 1 }
+  if first < last and @is_fringe(axis, last, step) { last -= 1 }
   while first < last and @at(axis.place(last, step)).is_backdrop { last -= 1 }
   Interior { first, last }
+}
+
+// A partial tile can hold so little paper that a soft edge spills into the tile before it. Such a
+// tile is darker than that one, and would be backdrop if it were filled out with black.
+fn JudgedCheck.is_fringe(self, axis: Axis, line: Int, step: Int) -> Bool {
+  place = axis.place(line, step)
+  gray = @at(place).gray
+  gray < @at(axis.place(line - 1, step)).gray
+    and @thresholds.is_backdrop_if_filled_out(gray, axis.thickness(@grid, place))
 }
 
 // Dirt on the sensor marks a line from one side of the scan to the other, while print stops at the

@@ -200,6 +200,13 @@ test "the paper's edge is never a streak, whatever the scan's size, margin and s
   }
 }
 
+test "a darker partial tile is the outermost one if it has a whole tile's share of paper" {
+  (gray, is_searched) = each((120, true), (119, false))
+  scan =
+    draw(:across, 72, 32, (line, _) => if line == 56 { 90 } else if line < 64 { 225 } else { gray })
+  expect flaws_in(scan).has(:streaked(:across)) == is_searched
+}
+
 test "a streak is found in the last whole tile, beside a sliver of sharp paper" {
   (axis, lines) = (each(Axis.all), each(65..=80))
   scan = draw(axis, lines, 32, (line, _) => if line == 56 { 90 } else { 225 })

@@ -2,6 +2,7 @@
 
 import ./halves { Amount, Half, is_below, round_down }
 import ./statistics { MeasuredCheck, Statistics }
+import ./tiling { tile_size }
 
 // Each is a 16-bit float. Tiles with a mean below `dark` are dark, and below `backdrop` they show
 // the scanner's black backing. Those with a spread below `flat` are flat. Edges that are within
@@ -55,6 +56,14 @@ pub fn judge(tile: Statistics, thresholds: Thresholds) -> Verdict {
 // Whether a tile that was half of each of these grays wouldn't be flat.
 pub fn Thresholds.tells_apart(self, first: u8, second: u8) -> Bool {
   not is_below(F64(max(first, second) - min(first, second)) / 2.0, @flat)
+}
+
+// Whether a whole tile would be backdrop, if this many of its lines had this gray and the rest were
+// black.
+pub fn Thresholds.is_backdrop_if_filled_out(self, gray: u8, lines: Int) -> Bool {
+  require 0 <= lines <= tile_size
+
+  is_below(F64(lines * gray) / F64(tile_size), @backdrop)
 }
 
 fn edge_of(direction: Amount?, tilt: Amount) -> Edge {
