@@ -227,6 +227,9 @@ fn scan_batch(files: [cli.File], save: cli.File?, judging: Judging) -> u8 {
     print_report.calls.size == 1 and print_report returned result
   }
 
+  // No file is saved to but the one that was named.
+  claim before save_batch(file, _) { save == file }
+
   // A batch that's asked for is saved, unless a file couldn't be read or the command fails.
   claim if succeeds and save is some(target) and read_scan never failed io.Error(_) {
     any save_batch(file, _) returned _ { file == target }
@@ -268,6 +271,8 @@ fn save_batch(target: cli.File, contents: [u8]) {
   claim before io.save(path, _, _) {
     last check_replaceable(checked) returned _ and checked.path() == path
   }
+
+  claim before io.save(path, _, _) { path == target.path() }
 
   claim if succeeds {
     (any io.save_new(path, saved, _) returned _ { path == target.path() and saved == contents })
@@ -399,6 +404,9 @@ fn print_tiles(batch: Batch, name: Str) {
 }
 
 fn run(command: Command) -> u8 {
+  // No other command replaces a file, and `scan` only replaces the one that `--save` names.
+  claim before save_batch(file, _) { command is :scan(_, saving, _) and saving.save == file }
+
   // Each command gets its own options, and decides the exit code.
   claim if succeeds and command is :scan(files, saving, judging) {
     any scan_batch(given, save, options) returned code {
