@@ -362,6 +362,20 @@ test "no one tile that's bright hides a tear" {
   }
 }
 
+test "a speck doesn't end a tear, however deep it lies" {
+  (corner, depth) = (each(Corner.all), each(0..6))
+  var check = check_from(List.filled(16, ".".repeat(175)[..]))
+  for offset in check.tiles_where(place => place.row + place.column <= 12) {
+    place = check.mirrored(offset, corner)
+    is_speck = offset == Place { row: depth, column: depth }
+    check.verdicts[place.row * 175 + place.column] = verdict_for(if is_speck { 'x' } else { '#' })
+  }
+
+  expect check.findings() == [
+    Finding { flaw: :torn(corner), tiles: check.tiles_where(place => check.at(place).is_backdrop) },
+  ]
+}
+
 test "a sample can have several flaws at once" {
   expect flaws_of(Sample { turn: 3.0, streak: [200], tear: [:bottom_right] })
     == [:streaked(:across), :skewed(:counterclockwise), :torn(:bottom_right)]

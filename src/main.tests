@@ -149,6 +149,54 @@ test "the threshold for the backdrop decides whether a gray corner is torn" with
   })
 }
 
+// Draws a scan from a picture, which has a character for each tile. Its code is the tile's gray.
+fn scan_from(picture: [Str]) -> Scan {
+  (width, height) = (16 * picture[0].size, 16 * picture.size)
+  pixels = List.filled_by(width * height, at => picture[at / width / 16][at % width / 16])
+  Scan { width, height, pixels }
+}
+
+test "a tear's tiles go on past a speck that lies deep in it" with scenarios {
+  with_tool(() => {
+    picture = ["######x", "#####xx", "##x#xxx", "###xxxx", "##xxxxx", "#xxxxxx", "xxxxxxx"]
+    write_file("speck.scan", scan_from(picture).encode())
+    stdout = """
+      {default_heading}
+      speck.scan: unusable
+        torn at the top left (20 tiles)
+          row 0: columns 0-5
+          row 1: columns 0-4
+          row 2: columns 0-1, 3
+          row 3: columns 0-2
+          row 4: columns 0-1
+          row 5: column 0
+      0 usable, 1 unusable, 0 rejected
+
+      """
+    expect run_command("scan speck.scan") == CommandResult { exit_code: 1, stdout }
+  })
+}
+
+test "the threshold for the backdrop decides whether a sliver is paper" with scenarios {
+  with_tool(() => {
+    grays = List.filled(56, u8(120)) + [35] + List.filled(7, u8(120)) + List.filled(8, u8(100))
+    pixels = List.filled_by(32 * 72, at => grays[at / 32])
+    write_file("sliver.scan", Scan { width: 32, height: 72, pixels }.encode())
+    stdout = """
+      thresholds: dark 110, backdrop 50, flat 10, skew 2
+      sliver.scan: unusable
+        streaked across (2 tiles)
+          row 3: columns 0-1
+      0 usable, 1 unusable, 0 rejected
+
+      """
+    streaked = CommandResult { exit_code: 1, stdout }
+    expect run_command("scan sliver.scan --backdrop 50 --save batch") == streaked
+    expect run_command("review batch") == streaked
+    expect run_command("review batch --backdrop 50.1").exit_code == 0
+  })
+}
+
 test "the threshold for flat decides whether a change of gray is a streak" with scenarios {
   with_tool(() => {
     pixels = List.filled_by(32 * 80, at => if 32 <= at / 32 < 48 { u8(208) } else { 220 })
