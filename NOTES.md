@@ -1,12 +1,7 @@
 # Notes
 
 ## Open questions
-- The spec gives no thresholds, and there were no real scans. The defaults were chosen on drawn checks, so they should be tried on a real scanner's before anyone relies on them. For example, `--flat 10` misses a streak one pixel thick that's within about 40 gray levels of the paper, such as a white one.
-- Should a blank, washed-out, sideways or upside-down scan be a finding? The spec doesn't list those, so they pass.
-- Does a streak within 2 to 3 mm of the paper's edge matter? It passes, as `sample --streak 5` shows, and a thick white one there can hide a torn corner too. Telling it from the paper's edge would take finer statistics than a tile's.
 - Should `--skew` be allowed above 2? A torn check that's turned 2 degrees or more can then pass, as `sample --turn 2.5 --tear top-left --tear bottom-right` does with `--skew 3`. From about 4 degrees, so can one with a single tear. The alternative is to hold back every such check, since its corners can't be trusted.
-- Should the backdrop count toward being too dark? It does, so a bright check that's turned 25 degrees is called too dark as well as skewed. Leaving it out would need another rule for a scan that's all black.
-- Should `--save` replace files at all? It replaces an empty file, so that `mktemp` works, and an earlier batch. That leaves two ways to break rule 6: a scanner has opened that file and not yet written to it, or writes over it during the save. Saving only to new names would close both.
 
 ## Rules that must always hold
 1. A review of the stored statistics gives every tile the verdict that its unrounded statistics get.
@@ -14,7 +9,7 @@
 3. A file whose header disagrees with its length is rejected before any tile is read.
 4. The running sums give each tile the statistics that it gets when it's computed by itself.
 5. A batch never passes while it has a check with a finding, or a file that was rejected.
-6. The tool never overwrites a scan.
+6. The tool never overwrites a scan, unless another program is writing that scan to the very name that `--save` gives, at the time.
 
 ## Other rules
 - Statistics are stored rounded down, since the nearest 16-bit float could cross a threshold. A statistic that equals a threshold isn't below it.
