@@ -149,6 +149,46 @@ test "the threshold for the backdrop decides whether a gray corner is torn" with
   })
 }
 
+test "a turned check's tears are reported, however much skew is allowed" with scenarios {
+  set_time_limit(120s)
+  with_tool(() => {
+    expect run_command("sample turned.scan --turn 4 --tear bottom-right") == CommandResult {}
+    expect run_command("sample both.scan --turn 2.5 --tear top-left --tear bottom-right")
+      == CommandResult {}
+    expect run_command("sample whole.scan --turn -8") == CommandResult {}
+    scanned = """
+      thresholds: dark 110, backdrop 60, flat 10, skew 10
+      turned.scan: unusable
+        torn at the bottom right (118 tiles)
+      both.scan: unusable
+        torn at the top left (79 tiles)
+        torn at the bottom right (96 tiles)
+      whole.scan: usable
+      1 usable, 2 unusable, 0 rejected
+
+      """
+    expect run_command("scan turned.scan both.scan whole.scan --skew 10 --brief --save day.stats")
+      == CommandResult { exit_code: 1, stdout: scanned }
+
+    reviewed = """
+      {default_heading}
+      turned.scan: unusable
+        skewed counterclockwise (406 tiles)
+        torn at the bottom right (118 tiles)
+      both.scan: unusable
+        skewed counterclockwise (390 tiles)
+        torn at the top left (79 tiles)
+        torn at the bottom right (96 tiles)
+      whole.scan: unusable
+        skewed clockwise (446 tiles)
+      0 usable, 3 unusable, 0 rejected
+
+      """
+    expect run_command("review day.stats --skew 2 --brief")
+      == CommandResult { exit_code: 1, stdout: reviewed }
+  })
+}
+
 // Draws a scan from a picture, which has a character for each tile. Its code is the tile's gray.
 fn scan_from(picture: [Str]) -> Scan {
   (width, height) = (16 * picture[0].size, 16 * picture.size)
