@@ -47,10 +47,14 @@ fn flaws_at_size(width: Int, height: Int, picture: [Str]) -> List<Flaw> {
   JudgedCheck { ..check_from(picture), grid: Grid { width, height } }.flaws()
 }
 
-fn flaws_in(scan: Scan) -> List<Flaw> {
+fn flaws_in(scan: Scan, thresholds: Thresholds = verdicts.defaults) -> List<Flaw> {
   check = statistics.measure(scan)
-  judged = verdicts.judge_all(check, verdicts.defaults)
-  JudgedCheck { grid: check.grid, thresholds: verdicts.defaults, verdicts: judged }.flaws()
+  judged = verdicts.judge_all(check, thresholds)
+  JudgedCheck { grid: check.grid, thresholds, verdicts: judged }.flaws()
+}
+
+fn torn_corners(scan: Scan, thresholds: Thresholds = verdicts.defaults) -> List<Corner> {
+  flaws_in(scan, thresholds).filter_map(flaw => if flaw is :torn(corner) { corner } else { none })
 }
 
 fn flaws_of(sample: Sample) -> List<Flaw> { flaws_in(sample.draw()) }
@@ -315,6 +319,89 @@ test "corners aren't judged in a check that's too dark" {
 test "each of a sample's corners can be torn" {
   corner = each(Corner.all)
   expect flaws_of(Sample { tear: [corner], dpi: 100 }) == [:torn(corner)]
+}
+
+// The corners whose bits are set in the number.
+fn corners_of(bits: Int) -> List<Corner> {
+  Corner.all.filter(corner => ((bits >> Int(corner)) & 1) == 1)
+}
+
+type CornerBits = Int where 0 <= it < 16
+type TenthsOfTurn = Int where -200 <= it <= 200
+
+test "a turned sample's tears are found, and no others, whatever the threshold for skew" (
+  tenths: TenthsOfTurn,
+  bits: CornerBits,
+  tilt: verdicts.Tilt,
+) {
+  scan = Sample { turn: F64(tenths) / 10.0, tear: corners_of(bits), dpi: 110 }.draw()
+  thresholds = Thresholds { ..verdicts.defaults, skew: verdicts.snap_tilt(tilt) }
+  expect torn_corners(scan, thresholds) == corners_of(bits)
+}
+
+test "a whole sample isn't torn at any turn, even if it's never too dark to judge" {
+  thresholds = Thresholds { ..verdicts.defaults, dark: 0 }
+  turn = each(0.5, 1.5, 2.0, 2.5, 5.0, 12.0, 20.0, 33.0, 44.0, 45.0, 60.0, 88.0, 177.0)
+  scan = Sample { turn: each(turn, -turn), dpi: each(25, 65) }.draw()
+  expect torn_corners(scan, thresholds) == []
+}
+
+// Draws a sheet of 800 by 320 pixels, so a tear in it has to be 32 deep. The scan has a margin of
+// backdrop on each side. `is_dark` is given the nearest corner, and how far across and down from
+// that a pixel is.
+fn draw_sheet(turn: F64, margin: Int, is_dark: fn(Corner, F64, F64) -> Bool) -> Scan {
+  (sine, cosine) = (turn.to_radians().sin(), turn.to_radians().cos())
+  width = (800.0 * cosine + 320.0 * sine.abs()).round().to_int_clamped() + 2 * margin
+  height = (800.0 * sine.abs() + 320.0 * cosine).round().to_int_clamped() + 2 * margin
+  draw(:across, height, width, (line, step) => {
+    (right, below) = (F64(2 * step + 1 - width) / 2.0, F64(2 * line + 1 - height) / 2.0)
+    (x, y) = (right * cosine - below * sine, right * sine + below * cosine)
+    (across, down) = (400.0 - x.abs(), 160.0 - y.abs())
+    corner = Corner.all[(if x < 0.0 { 0 } else { 1 }) + (if y < 0.0 { 0 } else { 2 })]
+    if min(across, down) < 0.0 or is_dark(corner, across, down) { 15 } else { 225 }
+  })
+}
+
+test "a turned check's tear is measured from the paper's own corner, to within 12 pixels" {
+  (turn, margin) = (each(1.0, -1.8, 3.0, -6.5, 13.0, -20.0, 20.0), each(0, 11))
+  deep = corners_of(each(0b0001, 0b0110, 0b1110))
+  scan = draw_sheet(turn, margin, (corner, across, down) => {
+    (across + down) / 2.0 < if deep.has(corner) { 32.0 + 12.0 } else { 32.0 - 12.0 }
+  })
+
+  expect torn_corners(scan, Thresholds { ..verdicts.defaults, dark: 0 }) == deep
+}
+
+test "a straight check's tear is measured to within 20 pixels, even if it has no print" {
+  deep = corners_of(each(0b0001, 0b0110, 0b1111))
+  scan = draw_sheet(0.0, 0, (corner, across, down) => {
+    (across + down) / 2.0 < if deep.has(corner) { 32.0 + 20.0 } else { 32.0 - 20.0 }
+  })
+
+  expect torn_corners(scan) == deep
+}
+
+test "a tear is found in a turned check that was cropped to what's left of it" {
+  whole =
+    draw_sheet(15.0, 0, (corner, across, down) => corner == :top_right and across + down < 96.0)
+  first = (whole.pixels.find(225) else panic("there's paper")) / whole.width
+  pixels = copy whole.pixels[first * whole.width..]
+  expect torn_corners(Scan { width: whole.width, height: whole.height - first, pixels })
+    == [:top_right]
+}
+
+test "a speck neither hides a turned check's tear nor makes one, wherever it lies" {
+  (turn, left) = (each(4.0, -12.0), each(0, 16, 32, 64))
+  sheet =
+    draw_sheet(turn, 0, (corner, across, down) => corner == :top_left and across + down < 120.0)
+  for top in [0, 16, 32, 64, 80] {
+    var scan = copy sheet
+    for at in 0..256 {
+      scan.pixels[(top + at / 16) * scan.width + left + at % 16] = 255
+    }
+
+    expect (top, torn_corners(scan)) == (top, [:top_left])
+  }
 }
 
 test "one bright pixel in the corner doesn't hide a tear" {
