@@ -1,15 +1,17 @@
 # Notes
 
 ## Open questions
-- Should `--skew` be allowed above 2? A torn check that's turned 2 degrees or more can then pass, as `sample --turn 2.5 --tear top-left --tear bottom-right` does with `--skew 3`. From about 4 degrees, so can one with a single tear. The alternative is to hold back every such check, since its corners can't be trusted.
+None.
 
 ## Rules that must always hold
-1. A review of the stored statistics gives every tile the verdict that its unrounded statistics get.
+1. A review of the stored statistics gives every tile the verdict that its unrounded statistics get, and so finds exactly what a scan with the same thresholds finds.
 2. Every pixel is in exactly one tile, including the partial tiles at the edges.
 3. A file whose header disagrees with its length is rejected before any tile is read.
 4. The running sums give each tile the statistics that it gets when it's computed by itself.
 5. A batch never passes while it has a check with a finding, or a file that was rejected.
 6. The tool never overwrites a scan, unless another program is writing that scan to the very name that `--save` gives, at the time.
+7. Raising `--skew` never lets a torn check pass, and never changes which corners are reported.
+8. Turning a whole check never makes it torn.
 
 ## Other rules
 - Statistics are stored rounded down, since the nearest 16-bit float could cross a threshold. A statistic that equals a threshold isn't below it.
@@ -20,7 +22,9 @@
 - Skew needs enough turned edges to reach halfway along the check. Streaks don't count as edges.
 - A light tile on a corner's diagonal is a speck, and doesn't end a tear, if the tiles on both of its inner sides are backdrop.
 - Corners aren't judged in a check that's too dark.
-- In a check that's turned 2 degrees or more, a corner is only torn if it's over 24 pixels deeper than the opposite one. So a badly skewed check's tear may not show until it's scanned straight.
+- A check is straight if its paper lies along a third of two of the scan's sides, or is turned less than 0.2 degrees. Its corners are then the scan's. A turned check's corners and length are those of the smallest rectangle around its paper.
+- A turned check's tear also has to be 20 pixels deep, which only matters if it's under 500 pixels long. Its corners aren't judged if the scan is 64 pixels or less either way.
+- A tear's tiles are the backdrop tiles whose row and column, counted from that corner of the scan, add up to at most twice the number of tiles that the backdrop reaches along the scan's diagonal. That holds in a turned check too.
 - A rejected file doesn't stop the others from being examined. It's stored with the batch, and a review reports it again.
 - If a file can't be read at all, the report is printed but nothing is saved.
 - If the batch can't be saved, the command fails and prints no report.

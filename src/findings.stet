@@ -1,6 +1,8 @@
 // A check's findings, from its tiles' verdicts. No statistic reaches this module, so a review that
 // gets the same verdicts gets the same findings.
 
+part outline
+
 import ./tiling { Corner, Grid, tile_size }
 import ./verdicts { Edge, Thresholds, Verdict }
 
@@ -42,13 +44,10 @@ pub fn JudgedCheck.findings(self) -> List<Finding> {
   // A streak is square to the sensor however the paper lies, so it has no say in the skew.
   printed = @tiles_where(place => not @at(place).is_flat and not in_streaks.has(place))
   prove every place in printed { place.is_in(@grid) }
-  if @skew(printed, tile => tile.edge) is some(finding) { findings.push(finding) }
+  if @skew(printed) is some(finding) { findings.push(finding) }
 
   // In a check that's too dark, paper can't be told from the backdrop.
-  if darkness is none {
-    is_turned = @skew(printed, tile => tile.standard_edge) is not none
-    findings.append(Corner.all.filter_map(corner => @tear(corner, is_turned)))
-  }
+  if darkness is none { findings.append(@tears()) }
 
   findings
 }
@@ -94,6 +93,11 @@ fn JudgedCheck.darkness(self) -> Finding? {
 // Returns how many lines of tiles run this way, and how long each is.
 fn Axis.lines_in(self, grid: Grid) -> (Int, Int) {
   if self is :across { (grid.rows(), grid.columns()) } else { (grid.columns(), grid.rows()) }
+}
+
+// Returns how many pixels long the scan is this way, and how many the other way.
+fn Axis.pixels_in(self, grid: Grid) -> (Int, Int) {
+  if self is :across { (grid.width, grid.height) } else { (grid.height, grid.width) }
 }
 
 fn Axis.place(self, line: Int, step: Int) -> Place {
@@ -188,11 +192,11 @@ fn JudgedCheck.is_seam(self, axis: Axis, line: Int, interiors: [Interior]) -> Bo
 
 // A check is skewed if most of its straight edges are turned the same way, and there are enough of
 // those to reach halfway along it, so that one stroke of a pen can't decide.
-inline fn JudgedCheck.skew(self, printed: [Place], edge_of: fn(Verdict) -> Edge) -> Finding? {
-  straight = printed.filter(place => edge_of(@at(place)) != :no_edge)
+inline fn JudgedCheck.skew(self, printed: [Place]) -> Finding? {
+  straight = printed.filter(place => @at(place).edge != :no_edge)
   for turn in Turn.all {
     turned: Edge = if turn is :clockwise { :clockwise } else { :counterclockwise }
-    tiles = straight.filter(place => edge_of(@at(place)) == turned)
+    tiles = straight.filter(place => @at(place).edge == turned)
     if 2 * tiles.size > straight.size and 2 * tiles.size >= max(@grid.columns(), @grid.rows()) {
       return Finding { flaw: :skewed(turn), tiles }
     }
@@ -201,18 +205,25 @@ inline fn JudgedCheck.skew(self, printed: [Place], edge_of: fn(Verdict) -> Edge)
   none
 }
 
-// A tear has to be this fraction of the check's length deep, which is 6 mm in a personal check. The
-// backdrop that shows beside a check that's turned less than the standard tilt is shallower.
+// A tear has to be this fraction of the check's length deep, which is 6 mm in a personal check.
 const tear_divisor = 25
 
-// A turned check shows the backdrop at every corner, but equally at opposite ones. Measuring in
-// tiles can make those differ by this many pixels.
-const depth_error = tile_size + tile_size / 2
+fn JudgedCheck.tears(self) -> List<Finding> {
+  corners = Corner.all.filter(corner => @gap(corner).tiles > 0)
+  if corners.is_empty() { return [] }
+  paper = @outline() else return []
+  corners.filter_map(corner => @tear(corner, paper))
+}
 
-fn JudgedCheck.tear(self, corner: Corner, is_turned: Bool) -> Finding? {
+fn JudgedCheck.tear(self, corner: Corner, paper: Outline) -> Finding? {
   gap = @gap(corner)
-  if gap.pixels * tear_divisor < max(@grid.width, @grid.height) { return none }
-  if is_turned and gap.pixels <= @gap(corner.opposite).pixels + depth_error { return none }
+  is_deep = if paper.is_straight() {
+    gap.pixels * tear_divisor >= max(@grid.width, @grid.height)
+  } else {
+    @lacks_turned_corner(corner, paper)
+  }
+
+  if not is_deep { return none }
   tiles = @tiles_where(place => {
     offset = @mirrored(place, corner)
     @at(place).is_backdrop and offset.row + offset.column <= 2 * gap.tiles
@@ -221,7 +232,39 @@ fn JudgedCheck.tear(self, corner: Corner, is_turned: Bool) -> Finding? {
   Finding { flaw: :torn(corner), tiles }
 }
 
-// How far the backdrop reaches in from a corner, along the diagonal.
+// A whole corner that falls badly among the tiles can seem to lack nearly this many pixels. That's
+// only more than the usual limit in a check that's under 500 pixels long.
+const min_turned_depth = 20.0
+
+// On average, the middle of the first light tile is this many pixels past a tear's edge.
+const overshoot = 2.0
+
+// Walks in from the paper's own corner, along its diagonal, to the first tile of paper.
+fn JudgedCheck.lacks_turned_corner(self, corner: Corner, paper: Outline) -> Bool {
+  limit = max(paper.length() / F64(tear_divisor), min_turned_depth)
+  for pixels in 0..min(@grid.width, @grid.height) {
+    // A scan that was cropped after the tear doesn't reach to where the corner was.
+    place = @place_at(paper.point(corner, F64(pixels), F64(pixels))) else continue
+    if @at(place).is_backdrop or @is_cut_off(corner, @mirrored(place, corner)) { continue }
+    return paper.depth(corner, @middle(place)) - overshoot >= limit
+  }
+
+  true
+}
+
+// Returns none if the point is outside the scan.
+fn JudgedCheck.place_at(self, point: Point) -> Place? {
+  x = try point.x.floor().to_int(0, @grid.width - 1)
+  y = try point.y.floor().to_int(0, @grid.height - 1)
+  Place { row: y / tile_size, column: x / tile_size }
+}
+
+fn JudgedCheck.middle(self, place: Place) -> Point {
+  tile = @grid.tile(place.column, place.row)
+  Point { x: F64(tile.left) + F64(tile.width()) / 2.0, y: F64(tile.top) + F64(tile.height()) / 2.0 }
+}
+
+// How far the backdrop reaches in from a corner of the scan, along the diagonal.
 data Gap { tiles: Int, pixels: Int }
 
 fn JudgedCheck.gap(self, corner: Corner) -> Gap {
@@ -236,12 +279,18 @@ fn JudgedCheck.gap(self, corner: Corner) -> Gap {
   Gap { tiles, pixels: min(across, down) }
 }
 
-// A tile on a corner's diagonal isn't part of the check if there's backdrop next to it on both of
-// its inner sides. One pixel of dust can be enough to lighten a partial tile.
 fn JudgedCheck.is_speck(self, corner: Corner, depth: Int) -> Bool {
-  depth + 1 < min(@grid.columns(), @grid.rows())
-    and @at(@mirrored(Place { row: depth, column: depth + 1 }, corner)).is_backdrop
-    and @at(@mirrored(Place { row: depth + 1, column: depth }, corner)).is_backdrop
+  @is_cut_off(corner, Place { row: depth, column: depth })
+}
+
+// A tile isn't part of the check if there's backdrop next to it on both of its inner sides. One
+// pixel of dust can be enough to lighten a partial tile. `offset` is counted from the corner.
+fn JudgedCheck.is_cut_off(self, corner: Corner, offset: Place) -> Bool {
+  Place { row, column } = offset
+  row + 1 < @grid.rows()
+    and column + 1 < @grid.columns()
+    and @at(@mirrored(Place { row, column: column + 1 }, corner)).is_backdrop
+    and @at(@mirrored(Place { row: row + 1, column }, corner)).is_backdrop
 }
 
 // Converts between counting from the top left and counting from the given corner.

@@ -249,7 +249,7 @@ test "the threshold for skew has no say in streaks or tears" {
   expect check_from(["....", "====", "...."]).flaws() == []
   expect check_from(["#~~.", "....", "...."]).flaws()
     == [:skewed(:counterclockwise), :torn(:top_left)]
-  expect check_from(["#==.", "....", "...."]).flaws() == []
+  expect check_from(["#==.", "....", "...."]).flaws() == [:torn(:top_left)]
 }
 
 test "a streak doesn't outvote the skew" {
@@ -285,27 +285,6 @@ test "a tear reaches in for a 25th of the longer side" {
   expect flaws_at_size(51, 18, ["....", "...#"]) == []
   expect flaws_at_size(18, 50, ["..", "..", "..", ".#"]) == [:torn(:bottom_right)]
   expect flaws_at_size(18, 51, ["..", "..", "..", ".#"]) == []
-}
-
-test "in a turned check, a tear is over 24 pixels deeper than the opposite corner" {
-  skewed = Flaw.skewed(:counterclockwise)
-  one_corner = [".///..", "......", "......", "......", "....#.", ".....#"]
-  expect flaws_at_size(88, 88, one_corner) == [skewed]
-  expect flaws_at_size(89, 89, one_corner) == [skewed, :torn(:bottom_right)]
-
-  both_corners = ["#///..", "......", "......", "...#..", "....#.", ".....#"]
-  expect flaws_at_size(88, 88, both_corners) == [skewed]
-  expect flaws_at_size(89, 89, both_corners) == [skewed, :torn(:bottom_right)]
-}
-
-test "only the opposite corner excuses a turned check's backdrop" {
-  skewed = Flaw.skewed(:counterclockwise)
-  expect check_from(["#///..", ".#....", "......", "......", "....#.", ".....#"]).flaws()
-    == [skewed]
-  expect check_from(["..///#", "....#.", "......", "......", ".#....", "#....."]).flaws()
-    == [skewed]
-  expect check_from(["#///.#", ".#..#.", "......", "......", "......", "......"]).flaws()
-    == [skewed, :torn(:top_left), :torn(:top_right)]
 }
 
 test "a straight check can be torn at opposite corners" {

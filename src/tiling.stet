@@ -66,9 +66,9 @@ pub proof fn each_pixel_is_in_one_tile(grid: Grid, x: Int, y: Int) {
   }
 }
 
-pub table Corner | is_left: Bool | is_top: Bool | opposite: Corner | title: Str {
-  top_left       | true          | true         | :bottom_right    | "top left"
-  top_right      | false         | true         | :bottom_left     | "top right"
-  bottom_left    | true          | false        | :top_right       | "bottom left"
-  bottom_right   | false         | false        | :top_left        | "bottom right"
+pub table Corner | is_left: Bool | is_top: Bool | title: Str {
+  top_left       | true          | true         | "top left"
+  top_right      | false         | true         | "top right"
+  bottom_left    | true          | false        | "bottom left"
+  bottom_right   | false         | false        | "bottom right"
 }

@@ -35,22 +35,30 @@ for dpi in 200 300; do
     expect_findings 'skewed counterclockwise;' --dpi $dpi --turn=$turn
     expect_findings 'skewed clockwise;' --dpi $dpi --turn=-$turn
   done
-
-  for turn in 2.2 4 11 20; do
-    for way in counterclockwise clockwise; do
-      if [ $way = clockwise ]; then degrees=-$turn; else degrees=$turn; fi
-      findings="skewed $way;"
-      tears=''
-      for corner in 'top left' 'top right' 'bottom left' 'bottom right'; do
-        tear="--tear $(echo "$corner" | tr ' ' -)"
-        expect_findings "skewed $way;torn at the $corner;" --dpi $dpi --turn=$degrees $tear
-        findings="${findings}torn at the $corner;"
-        tears="$tears $tear"
-        expect_findings "$findings" --dpi $dpi --turn=$degrees $tears
-      done
-    done
-  done
 done
+
+# Takes the way that the check is turned, and then the sample's options. Tears each corner by
+# itself, and along with those before it.
+expect_tears() {
+  skewed="skewed $1;"
+  shift
+  findings=$skewed
+  tears=''
+  for corner in 'top left' 'top right' 'bottom left' 'bottom right'; do
+    tear="--tear $(echo "$corner" | tr ' ' -)"
+    findings="${findings}torn at the $corner;"
+    tears="$tears $tear"
+    expect_findings "${skewed}torn at the $corner;" "$@" $tear
+    expect_findings "$findings" "$@" $tears
+  done
+}
+
+for turn in 2.2 4 11 20; do
+  expect_tears counterclockwise --turn=$turn
+  expect_tears clockwise --turn=-$turn
+done
+
+expect_tears clockwise --turn=-20 --dpi 300
 
 # Allowing more skew doesn't turn the backdrop at the corners into tears.
 rm check.scan
