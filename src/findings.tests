@@ -442,6 +442,28 @@ test "a speck doesn't end a tear, however deep it lies" {
   ]
 }
 
+// Paints this many lines of pixels along one of the scan's sides.
+fn with_line(take scan: Scan, side: Side, thickness: Int, gray: u8) -> Scan {
+  var lined = scan
+  (length, breadth) = side.axis.pixels_in(Grid { width: lined.width, height: lined.height })
+  for depth in 0..thickness {
+    line = if side.is_first { depth } else { breadth - 1 - depth }
+    for step in 0..length {
+      (x, y) = if side.axis is :across { (step, line) } else { (line, step) }
+      lined.pixels[y * lined.width + x] = gray
+    }
+  }
+
+  lined
+}
+
+test "four white lines of pixels along the top neither hide a sample's tear nor make one" {
+  expect flaws_in(with_line(Sample { tear: [:top_left] }.draw(), :top, 4, 255))
+    == [:torn(:top_left)]
+  expect flaws_in(with_line(Sample { turn: 3.0 }.draw(), :top, 4, 255))
+    == [:skewed(:counterclockwise)]
+}
+
 test "a sample can have several flaws at once" {
   expect flaws_of(Sample { turn: 3.0, streak: [200], tear: [:bottom_right] })
     == [:streaked(:across), :skewed(:counterclockwise), :torn(:bottom_right)]

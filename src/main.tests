@@ -196,6 +196,27 @@ fn scan_from(picture: [Str]) -> Scan {
   Scan { width, height, pixels }
 }
 
+test "a light line along the top doesn't hide a tear" with scenarios {
+  with_tool(() => {
+    var scan = scan_from(["####xxx", "###xxxx", "##xxxxx", "#xxxxxx", "xxxxxxx", "xxxxxxx"])
+    scan.pixels[..8 * scan.width].fill('~')
+    write_file("line.scan", scan.encode())
+    stdout = """
+      {default_heading}
+      line.scan: unusable
+        torn at the top left (6 tiles)
+          row 1: columns 0-2
+          row 2: columns 0-1
+          row 3: column 0
+      0 usable, 1 unusable, 0 rejected
+
+      """
+    torn = CommandResult { exit_code: 1, stdout }
+    expect run_command("scan line.scan --save batch") == torn
+    expect run_command("review batch") == torn
+  })
+}
+
 test "a tear's tiles go on past a speck that lies deep in it" with scenarios {
   with_tool(() => {
     picture = ["######x", "#####xx", "##x#xxx", "###xxxx", "##xxxxx", "#xxxxxx", "xxxxxxx"]
