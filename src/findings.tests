@@ -464,6 +464,93 @@ test "four white lines of pixels along the top neither hide a sample's tear nor 
     == [:skewed(:counterclockwise)]
 }
 
+test "a light line neither hides a tear nor makes one, on any side and at any size of scan" {
+  (side, partial, gray) = (each(Side.all), each(1, 3, 7, 8, 16), each(u8(130), 255))
+  (width, height) = (400 + partial, 160 + partial)
+  torn = corners_of(each(0b1001, 0b0110))
+  scan = draw(:across, height, width, (y, x) => {
+    is_missing = torn.any(corner => {
+      across = if corner.is_left { x } else { width - 1 - x }
+      down = if corner.is_top { y } else { height - 1 - y }
+      across + down < 80
+    })
+
+    if is_missing { 15 } else { 225 }
+  })
+
+  for thickness in 1..=8 {
+    expect (thickness, torn_corners(with_line(scan, side, thickness, gray))) == (thickness, torn)
+  }
+}
+
+type LineThickness = Int where 1 <= it <= 8
+
+test "a light line neither hides a turned sample's tear nor makes one" (
+  tenths: TenthsOfTurn,
+  bits: CornerBits,
+  thickness: LineThickness,
+) {
+  scan = Sample { turn: F64(tenths) / 10.0, tear: corners_of(bits), dpi: 150 }.draw()
+  for side in Side.all {
+    expect (side, torn_corners(with_line(scan, side, thickness, 255))) == (side, corners_of(bits))
+  }
+}
+
+test "under a light line, a tear is still measured from the corner" {
+  (side, corner) = (each(Side.all), each(Corner.all))
+  (depth, is_torn) = each((32, false), (48, true))
+  scan = draw(:across, 128, 1200, (y, x) => {
+    across = if corner.is_left { x } else { 1199 - x }
+    down = if corner.is_top { y } else { 127 - y }
+    if max(across, down) < depth { 15 } else { 225 }
+  })
+
+  expect torn_corners(with_line(scan, side, 8, 255)) == if is_torn { [corner] } else { [] }
+}
+
+test "under a light line, a turned check's tear is still measured to within 12 pixels" {
+  (turn, deep) = (each(1.0, -3.0, 13.0), corners_of(each(0b1001, 0b0110)))
+  scan = draw_sheet(turn, 0, (corner, across, down) => {
+    (across + down) / 2.0 < if deep.has(corner) { 32.0 + 12.0 } else { 32.0 - 12.0 }
+  })
+
+  for side in Side.all {
+    expect (side, torn_corners(with_line(scan, side, 8, 255))) == (side, deep)
+  }
+}
+
+test "a light line and a speck together don't hide a tear" {
+  (left, top) = (each(0, 16, 32), each(0, 16, 32))
+  scan = draw(:across, 128, 1200, (y, x) => {
+    is_speck = left + 8 <= x < left + 16 and top + 8 <= y < top + 16
+    if is_speck { 255 } else if x + y < 120 { 15 } else { 225 }
+  })
+
+  expect torn_corners(with_line(scan, each(Side.top, :left), 8, 255)) == [:top_left]
+}
+
+test "dark print with paper between it and both edges is no tear, at any turn" {
+  turn = each(0.0, 0.6, -3.0, 11.0)
+  (beside, above) = each((4.0, 4.0), (4.0, 8.0), (8.0, 8.0), (16.0, 4.0), (20.0, 20.0))
+  scan = draw_sheet(turn, 0, (_, across, down) => beside <= across < 90.0 and above <= down < 90.0)
+  expect torn_corners(scan) == []
+  for side in Side.all {
+    expect (side, torn_corners(with_line(scan, side, 8, 255))) == (side, [])
+  }
+}
+
+test "in a straight check, two pixels of paper between print and the edge are enough" {
+  (beside, above) = each((2.0, 2.0), (2.0, 6.0), (6.0, 2.0))
+  scan = draw_sheet(0.0, 0, (_, across, down) => beside <= across < 90.0 and above <= down < 90.0)
+  expect torn_corners(scan) == []
+}
+
+test "a whole tile of paper isn't taken for a light line, however dim it is" {
+  paper = each(120, 225)
+  scan = draw(:across, 128, 128, (y, x) => if 16 <= y < 64 and x < 48 { 15 } else { paper })
+  expect torn_corners(scan) == []
+}
+
 test "a sample can have several flaws at once" {
   expect flaws_of(Sample { turn: 3.0, streak: [200], tear: [:bottom_right] })
     == [:streaked(:across), :skewed(:counterclockwise), :torn(:bottom_right)]
