@@ -1,7 +1,7 @@
 # Notes
 
 ## Open questions
-None.
+- Should a light streak that isn't along the scan's edge be looked past too? One that's 3 pixels thick or more can hide a tear that it crosses. The check is still held back as streaked, unless the streak is mostly off the paper, as it can be at a turned check's top or bottom corner.
 
 ## Rules that must always hold
 1. A review of the stored statistics gives every tile the verdict that its unrounded statistics get, and so finds exactly what a scan with the same thresholds finds.
@@ -21,6 +21,8 @@ None.
 - A change of gray between two lines of tiles is judged where both tiles are flat, by the whole parts of their means. It has to show in all such pairs, and they have to make up a quarter of the line. Both lines are listed.
 - Skew needs enough turned edges to reach halfway along the check. Streaks don't count as edges.
 - A light tile on a corner's diagonal is a speck, and doesn't end a tear, if the tiles on both of its inner sides are backdrop.
+- A tile within 8 pixels of the scan's edge counts as backdrop under a light line if the first tile past those 8 pixels is backdrop, it isn't flat where a line would only cover a part, and a white line would explain its gray. It adds to a tear's depth, but isn't listed among its tiles.
+- A corner isn't torn if the paper shows along both of its edges for three tiles. A tile shows it by not being backdrop, or by having the edge's direction.
 - Corners aren't judged in a check that's too dark.
 - A check is straight if its paper lies along a third of two of the scan's sides, or is turned less than 0.2 degrees. Its corners are then the scan's. A turned check's corners and length are those of the smallest rectangle around its paper.
 - A turned check's tear also has to be 20 pixels deep, which only matters if it's under 500 pixels long. Its corners aren't judged if the scan is 64 pixels or less either way.

@@ -100,6 +100,11 @@ fn Axis.pixels_in(self, grid: Grid) -> (Int, Int) {
   if self is :across { (grid.width, grid.height) } else { (grid.height, grid.width) }
 }
 
+// The edge that runs this way.
+fn Axis.edge(self) -> Edge {
+  if self is :across { :level } else { :upright }
+}
+
 fn Axis.place(self, line: Int, step: Int) -> Place {
   if self is :across {
     Place { row: line, column: step }
@@ -152,7 +157,6 @@ fn JudgedCheck.is_fringe(self, axis: Axis, line: Int, step: Int) -> Bool {
 // margins. So one tile of blank paper clears a line. Print hides a streak's direction where they
 // cross, so only a quarter of the tiles have to show that.
 fn JudgedCheck.is_streak(self, axis: Axis, line: Int, interiors: [Interior]) -> Bool {
-  along: Edge = if axis is :across { :level } else { :upright }
   var on_paper = 0, aligned = 0
   for step, interior in interiors {
     if not (interior.first < line < interior.last) { continue }
@@ -161,7 +165,7 @@ fn JudgedCheck.is_streak(self, axis: Axis, line: Int, interiors: [Interior]) -> 
     on_paper += 1
 
     // A flat tile here is inside a streak that's thicker than a tile.
-    if tile.standard_edge == along or tile.is_flat { aligned += 1 }
+    if tile.standard_edge == axis.edge() or tile.is_flat { aligned += 1 }
   }
 
   2 * on_paper >= interiors.size and 4 * aligned >= interiors.size
@@ -217,13 +221,15 @@ fn JudgedCheck.tears(self) -> List<Finding> {
 
 fn JudgedCheck.tear(self, corner: Corner, paper: Outline) -> Finding? {
   gap = @gap(corner)
-  is_deep = if paper.is_straight() {
+  is_torn = if paper.is_straight() {
+    // A tear of one tile leaves paper along both edges, as print does.
     gap.pixels * tear_divisor >= max(@grid.width, @grid.height)
+      and not (gap.tiles > 1 and @is_framed(corner, paper))
   } else {
-    @lacks_turned_corner(corner, paper)
+    @lacks_turned_corner(corner, paper) and not @is_framed(corner, paper)
   }
 
-  if not is_deep { return none }
+  if not is_torn { return none }
   tiles = @tiles_where(place => {
     offset = @mirrored(place, corner)
     @at(place).is_backdrop and offset.row + offset.column <= 2 * gap.tiles
@@ -245,15 +251,46 @@ fn JudgedCheck.lacks_turned_corner(self, corner: Corner, paper: Outline) -> Bool
   for pixels in 0..min(@grid.width, @grid.height) {
     // A scan that was cropped after the tear doesn't reach to where the corner was.
     place = @place_at(paper.point(corner, F64(pixels), F64(pixels))) else continue
-    if @at(place).is_backdrop or @is_cut_off(corner, @mirrored(place, corner)) { continue }
+    if @is_bare(place) or @is_cut_off(corner, @mirrored(place, corner)) { continue }
     return paper.depth(corner, @middle(place)) - overshoot >= limit
   }
 
   true
 }
 
+// The paper's edge is sought at these distances in from its outline, in pixels. A turned check's
+// outline can be a few pixels out, and a light line makes it larger.
+const edge_insets = [-4.0, 1.0, 6.0, 12.0]
+
+// Whether the paper runs along both edges for three tiles from this corner, so that what's dark
+// inside it is print.
+fn JudgedCheck.is_framed(self, corner: Corner, paper: Outline) -> Bool {
+  // The tile where a turned check's edges meet may have little of either, and no direction.
+  steps = if paper.is_straight() { [15.0, 31.0, 47.0] } else { [31.0, 47.0, 63.0] }
+  Axis.all.all(axis => steps.all(step => @has_edge(corner, paper, axis, step)))
+}
+
+// Whether the edge that runs this way from the corner is there, this many pixels along.
+fn JudgedCheck.has_edge(self, corner: Corner, paper: Outline, axis: Axis, step: F64) -> Bool {
+  edge_insets.any(inset => {
+    (across, down) = if axis is :across { (step, inset) } else { (inset, step) }
+    place = @place_at(paper.point(corner, across, down)) else return false
+    tile = @at(place)
+    if not tile.is_backdrop { return true }
+
+    // A strip of paper that's too thin to lighten its tile still gives it a direction.
+    if paper.is_straight() {
+      tile.standard_edge == axis.edge()
+    } else {
+      tile.standard_edge != :no_edge
+    }
+  })
+}
+
 // Returns none if the point is outside the scan.
 fn JudgedCheck.place_at(self, point: Point) -> Place? {
+  claim if result is some(place) { place.is_in(@grid) }
+
   x = try point.x.floor().to_int(0, @grid.width - 1)
   y = try point.y.floor().to_int(0, @grid.height - 1)
   Place { row: y / tile_size, column: x / tile_size }
@@ -271,7 +308,7 @@ fn JudgedCheck.gap(self, corner: Corner) -> Gap {
   var tiles = 0, across = 0, down = 0
   while tiles < min(@grid.columns(), @grid.rows()) {
     place = @mirrored(Place { row: tiles, column: tiles }, corner)
-    if not (@at(place).is_backdrop or @is_speck(corner, tiles)) { break }
+    if not (@is_bare(place) or @is_speck(corner, tiles)) { break }
     tile = @grid.tile(place.column, place.row)
     (tiles, across, down) = (tiles + 1, across + tile.width(), down + tile.height())
   }
@@ -279,18 +316,58 @@ fn JudgedCheck.gap(self, corner: Corner) -> Gap {
   Gap { tiles, pixels: min(across, down) }
 }
 
-fn JudgedCheck.is_speck(self, corner: Corner, depth: Int) -> Bool {
+inline fn JudgedCheck.is_speck(self, corner: Corner, depth: Int) -> Bool {
   @is_cut_off(corner, Place { row: depth, column: depth })
 }
 
 // A tile isn't part of the check if there's backdrop next to it on both of its inner sides. One
 // pixel of dust can be enough to lighten a partial tile. `offset` is counted from the corner.
 fn JudgedCheck.is_cut_off(self, corner: Corner, offset: Place) -> Bool {
+  proved require offset.is_in(@grid)
+
   Place { row, column } = offset
   row + 1 < @grid.rows()
     and column + 1 < @grid.columns()
-    and @at(@mirrored(Place { row, column: column + 1 }, corner)).is_backdrop
-    and @at(@mirrored(Place { row: row + 1, column }, corner)).is_backdrop
+    and @is_bare(@mirrored(Place { row, column: column + 1 }, corner))
+    and @is_bare(@mirrored(Place { row: row + 1, column }, corner))
+}
+
+// A light line along a side of the scan may be this many pixels thick.
+const max_line = tile_size / 2
+
+// Whether there's no paper in a tile, though a light line may cross it.
+fn JudgedCheck.is_bare(self, place: Place) -> Bool {
+  proved require place.is_in(@grid)
+  claim never panics
+  claim terminates
+
+  @at(place).is_backdrop or Side.all.any(side => @is_under_line(place, side))
+}
+
+// A tile that a line could reach is backdrop under it if the first tile past the line is backdrop,
+// and a line explains each tile from this one to that.
+fn JudgedCheck.is_under_line(self, place: Place, side: Side) -> Bool {
+  (line_count, _) = side.axis.lines_in(@grid)
+  (depth, step) = side.depth_and_step(@grid, place)
+
+  // A line can fill a partial tile, and spill into the next.
+  outermost = side.axis.thickness(@grid, side.place(@grid, 0, step))
+  past_line = if outermost < max_line { 2 } else { 1 }
+  if not (depth < past_line < line_count) { return false }
+  for crossed in depth..past_line {
+    tile = @at(side.place(@grid, crossed, step))
+    (lines, covered) = if crossed == 0 {
+      (outermost, min(outermost, max_line))
+    } else {
+      (tile_size, max_line - outermost)
+    }
+
+    // Dim paper can have the same gray as a line beside the backdrop, but it's flat.
+    if tile.is_flat and covered < lines and not tile.is_backdrop { return false }
+    if not @thresholds.is_backdrop_under_white(tile.gray, lines, covered) { return false }
+  }
+
+  @at(side.place(@grid, past_line, step)).is_backdrop
 }
 
 // Converts between counting from the top left and counting from the given corner.

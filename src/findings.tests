@@ -530,7 +530,7 @@ test "a light line and a speck together don't hide a tear" {
 }
 
 test "dark print with paper between it and both edges is no tear, at any turn" {
-  turn = each(0.0, 0.6, -3.0, 11.0)
+  turn = each(0.0, 0.6, -3.0, 4.8, 11.0)
   (beside, above) = each((4.0, 4.0), (4.0, 8.0), (8.0, 8.0), (16.0, 4.0), (20.0, 20.0))
   scan = draw_sheet(turn, 0, (_, across, down) => beside <= across < 90.0 and above <= down < 90.0)
   expect torn_corners(scan) == []

@@ -60,6 +60,18 @@ fn Side.place(self, grid: Grid, depth: Int, step: Int) -> Place {
   @axis.place(if @is_first { depth } else { line_count - 1 - depth }, step)
 }
 
+// The reverse of `place`.
+fn Side.depth_and_step(self, grid: Grid, place: Place) -> (Int, Int) {
+  (line_count, _) = @axis.lines_in(grid)
+  (line, step) = if @axis is :across {
+    (place.row, place.column)
+  } else {
+    (place.column, place.row)
+  }
+
+  (if @is_first { line } else { line_count - 1 - line }, step)
+}
+
 // A check that's turned fewer degrees than this is straight.
 const min_turn = 0.2
 
@@ -165,7 +177,7 @@ fn JudgedCheck.is_flush(self, side: Side, grays: Grays) -> Bool {
 fn JudgedCheck.border(self, side: Side, grays: Grays) -> List<Point> {
   (length, breadth) = side.axis.pixels_in(@grid)
   var middles = List<F64>(), insets = List<F64>()
-  for step in 1..(length - tile_size / 2) / tile_size {
+  for step in 1..(length - max_line) / tile_size {
     inset = @inset(side, step, grays) else continue
     middles.push(F64(step * tile_size + tile_size / 2))
     insets.push(inset)
@@ -184,16 +196,17 @@ fn JudgedCheck.border(self, side: Side, grays: Grays) -> List<Point> {
   })
 }
 
-// How many pixels of backdrop there are between this side and the paper. It takes three light tiles
-// in a row to be the paper, since a speck or a line can lighten two.
+// How many pixels of backdrop there are between this side and the paper. It takes three whole light
+// tiles in a row to be the paper, since a speck or a line can lighten two.
 fn JudgedCheck.inset(self, side: Side, step: Int, grays: Grays) -> F64? {
   (line_count, _) = side.axis.lines_in(@grid)
   var pixels = 0.0, light_tiles = 0
   for depth in 0..line_count {
     place = side.place(@grid, depth, step)
-    light_tiles = if @at(place).is_backdrop { 0 } else { light_tiles + 1 }
+    (tile, thickness) = (@at(place), side.axis.thickness(@grid, place))
+    light_tiles = if tile.is_backdrop or thickness < tile_size { 0 } else { light_tiles + 1 }
     if light_tiles == 3 { return pixels }
-    pixels += F64(side.axis.thickness(@grid, place)) * grays.backdrop_share(@at(place).gray)
+    pixels += F64(thickness) * grays.backdrop_share(tile.gray)
   }
 
   none

@@ -66,6 +66,13 @@ pub fn Thresholds.is_backdrop_if_filled_out(self, gray: u8, lines: Int) -> Bool 
   is_below(F64(lines * gray) / F64(tile_size), @backdrop)
 }
 
+// Whether a tile of this gray could be backdrop, with white over some of its lines of pixels.
+pub fn Thresholds.is_backdrop_under_white(self, gray: u8, lines: Int, covered: Int) -> Bool {
+  require 0 <= covered <= lines <= tile_size
+
+  F64(lines * gray - covered * 255) <= F64(lines - covered) * halves.value(@backdrop)
+}
+
 fn edge_of(direction: Amount?, tilt: Amount) -> Edge {
   require tilt < 45.0
 
