@@ -30,12 +30,17 @@ pub fn JudgedCheck.findings(self) -> List<Finding> {
   // A panic here would cost the clerk the whole batch's report.
   claim never panics
   claim terminates
+  claim tears_in(result)
+    == if @without_skew().darkness() is none { @without_skew().tears() } else { [] }
 
   var findings = List<Finding>()
-  darkness = @darkness()
+  standard = @without_skew()
+  darkness = standard.darkness()
   if darkness is some(finding) { findings.push(finding) }
   var in_streaks = Set<Place>()
   for axis in Axis.all {
+    invariant tears_in(findings) == []
+
     tiles = @streak_tiles(axis)
     in_streaks.extend(tiles)
     if not tiles.is_empty() { findings.push(Finding { flaw: :streaked(axis), tiles }) }
@@ -46,10 +51,26 @@ pub fn JudgedCheck.findings(self) -> List<Finding> {
   prove every place in printed { place.is_in(@grid) }
   if @skew(printed) is some(finding) { findings.push(finding) }
 
+  prove tears_in(findings) == []
+
   // In a check that's too dark, paper can't be told from the backdrop.
-  if darkness is none { findings.append(@tears()) }
+  if darkness is none { findings.append(standard.tears()) }
 
   findings
+}
+
+pub spec fn tears_in(findings: [Finding]) -> [Finding] {
+  findings.filter(finding => finding.flaw is :torn(_))
+}
+
+// The same check as the default threshold for skew would have judged it. What's worked out from
+// this can't depend on the threshold that was given.
+fn JudgedCheck.without_skew(self) -> JudgedCheck {
+  JudgedCheck {
+    grid: @grid,
+    thresholds: Thresholds { ..@thresholds, skew: verdicts.defaults.skew },
+    verdicts: @verdicts.map(tile => Verdict { ..tile, edge: tile.standard_edge }),
+  }
 }
 
 fn JudgedCheck.at(self, place: Place) -> Verdict {
@@ -213,6 +234,8 @@ inline fn JudgedCheck.skew(self, printed: [Place]) -> Finding? {
 const tear_divisor = 25
 
 fn JudgedCheck.tears(self) -> List<Finding> {
+  claim every finding in result { finding.flaw is :torn(_) }
+
   corners = Corner.all.filter(corner => @gap(corner).tiles > 0)
   if corners.is_empty() { return [] }
   paper = @outline() else return []

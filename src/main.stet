@@ -375,6 +375,15 @@ pub proof fn a_review_finds_what_a_scan_would(
   batches.storing_keeps_every_verdict(check, thresholds)
 }
 
+// So raising `--skew` never lets a torn check pass.
+pub proof fn skew_has_no_say_in_tears(check: MeasuredCheck, first: Thresholds, second: Thresholds) {
+  require first.dark == second.dark, first.backdrop == second.backdrop, first.flat == second.flat
+
+  claim examine(check, first) is :examined(found)
+    and examine(check, second) is :examined(others)
+    and findings.tears_in(found) == findings.tears_in(others)
+}
+
 // Returns the exit code.
 fn print_report(outcomes: [(Text, Outcome)], thresholds: Thresholds, is_brief: Bool) -> u8 {
   claim (result == 0) == every named in outcomes { report.is_usable(named.1) }
