@@ -2,6 +2,7 @@
 
 ## Open questions
 - Should a light streak that isn't along the scan's edge be looked past too? One that's 3 pixels thick or more can hide a tear that it crosses. A straight check is still held back as streaked. In a turned one the streak can be mostly off the paper, and then isn't found: `sample --turn 8 --tear top-right`, with lines 20 to 23 made white, passes with `--skew 10`.
+- Does rule 8 have to hold for a check that's under 200 pixels long, a sixth of a real one? Tiles are too coarse there, and `sample --dpi 10 --turn 7` is called torn. The alternative is not to judge the corners of so small a scan, and so to pass its tears.
 
 ## Rules that must always hold
 1. A review of the stored statistics gives every tile the verdict that its unrounded statistics get, and so finds exactly what a scan with the same thresholds finds.
@@ -11,7 +12,7 @@
 5. A batch never passes while it has a check with a finding, or a file that was rejected.
 6. The tool never overwrites a scan, unless another program is writing that scan to the very name that `--save` gives, at the time.
 7. Raising `--skew` never lets a torn check pass, and never changes which corners are reported.
-8. Turning a whole check never makes it torn. Tiles can't show that in a check that's under 200 pixels long, which is a sixth of the smallest real one.
+8. Turning a whole check never makes it torn.
 
 ## Other rules
 - Statistics are stored rounded down, since the nearest 16-bit float could cross a threshold. A statistic that equals a threshold isn't below it.
