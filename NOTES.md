@@ -1,18 +1,19 @@
 # Notes
 
 ## Open questions
-- Should a light streak that isn't along the scan's edge be looked past too? One that's 3 pixels thick or more can hide a tear that it crosses. A straight check is still held back as streaked. In a turned one the streak can be mostly off the paper, and then isn't found: `sample --turn 8 --tear top-right`, with lines 20 to 23 made white, passes with `--skew 10`.
-- Does rule 8 have to hold for a check that's under 200 pixels long, a sixth of a real one? Tiles are too coarse there, and `sample --dpi 10 --turn 7` is called torn. The alternative is not to judge the corners of so small a scan, and so to pass its tears.
+None.
 
 ## Rules that must always hold
-1. A review of the stored statistics gives every tile the verdict that its unrounded statistics get, and so finds exactly what a scan with the same thresholds finds.
+1. A review of the stored statistics gives every tile the verdict that its unrounded statistics get, and so finds exactly what a scan with the same thresholds and layout finds.
 2. Every pixel is in exactly one tile, including the partial tiles at the edges.
 3. A file whose header disagrees with its length is rejected before any tile is read.
 4. The running sums give each tile the statistics that it gets when it's computed by itself.
 5. A batch never passes while it has a check with a finding, or a file that was rejected.
 6. The tool never overwrites a scan, unless another program is writing that scan to the very name that `--save` gives, at the time.
-7. Raising `--skew` never lets a torn check pass, and never changes which corners are reported.
-8. Turning a whole check never makes it torn.
+7. Raising `--skew` never lets a torn check pass, and never changes which corners are reported. This stops at a tear that's hidden, as one may be by a light streak that crosses it away from the scan's edge. A turned check with such a tear can pass once `--skew` allows its turn.
+8. Turning a whole check never makes it torn, unless it's under 200 pixels long.
+9. A layout only adds findings. The four older kinds, and their tiles, are the same with it as without.
+10. A check with a blank or obscured field never passes, and `--skew` never changes the fields' findings.
 
 ## Other rules
 - Statistics are stored rounded down, since the nearest 16-bit float could cross a threshold. A statistic that equals a threshold isn't below it.
@@ -28,10 +29,19 @@
 - A check is straight if its paper lies along a third of two of the scan's sides, or is turned less than 0.2 degrees. Its corners are then the scan's. A turned check's corners and length are those of the smallest rectangle around its paper.
 - A turned check's tear also has to be 20 pixels deep, which only matters if it's under 500 pixels long. Its corners aren't judged if the scan is 64 pixels or less either way.
 - A tear's tiles are the backdrop tiles whose row and column, counted from that corner of the scan, add up to at most twice the number of tiles that the backdrop reaches along the scan's diagonal. That holds in a turned check too.
+- A tile has writing if its spread isn't below `--ink` and it has no direction. `--flat` has no say in that.
+- A tile is in a field if the middle of its pixels is. The left and top sides count as inside, and the other two don't. That holds with the layout turned half round too.
+- A field is obscured if one of its tiles is both dark and flat. Otherwise it's blank if under LEAST percent of its tiles have writing, or it has no tile.
+- A check is upside down if a field is blank, and none would be blank or obscured with the layout turned half round. That replaces all of the fields' findings. An obscured field alone never makes a check upside down.
+- The fields' findings follow the others, in the layout's order. Fields aren't judged in a check that's too dark.
+- A straight check's fields are measured on the whole scan, and a turned one's on the rectangle around its paper.
+- A line of a layout may have spaces or tabs before and after its parts, and is blank if it has nothing else. A comment's `#` has to be the line's first byte. A number is only digits.
+- A layout's lines are counted from 1, including those that are skipped. A name's second use is the bad line, and so is a 33rd field.
+- A bad or unreadable layout, or `--ink` with no layout, is refused before any scan is read.
 - A rejected file doesn't stop the others from being examined. It's stored with the batch, and a review reports it again.
 - If a file can't be read at all, the report is printed but nothing is saved.
 - If the batch can't be saved, the command fails and prints no report.
 - Scans have to be ordinary files, and not pipes.
 - `--save` only replaces an earlier batch or an empty file, and `sample` replaces nothing. The name is checked before the scans are read, and again as the batch is saved.
-- A review uses the thresholds of the batch's scan, apart from any that it's given.
+- A review uses the thresholds and the layout of the batch's scan, apart from any that it's given. A batch with no layout has the default `--ink`.
 - `tiles` takes a check's name as it was given to `scan`.
