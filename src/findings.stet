@@ -1,8 +1,9 @@
 // A check's findings, from its tiles' verdicts. No statistic reaches this module, so a review that
 // gets the same verdicts gets the same findings.
 
-part outline
+part fields, outline
 
+import ./layouts { Field, Layout, Name, Percent }
 import ./tiling { Corner, Grid, tile_size }
 import ./verdicts { Edge, Thresholds, Verdict }
 
@@ -14,7 +15,13 @@ pub type Axis = across | down
 
 pub type Turn = counterclockwise | clockwise
 
-pub type Flaw = too_dark | streaked(Axis) | skewed(Turn) | torn(Corner)
+pub type Flaw =
+  | too_dark
+  | streaked(Axis)
+  | skewed(Turn)
+  | torn(Corner)
+  | obscured(Name)
+  | blank(Name)
 
 // A tile's place in the grid, counted from 0 at the top left.
 pub data Place { row: Int, column: Int }

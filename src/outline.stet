@@ -46,6 +46,14 @@ fn Outline.depth(self, corner: Corner, point: Point) -> F64 {
   (across + down) / 2.0
 }
 
+// How far across and down the paper a point of the scan is, in percent.
+fn Outline.percentages(self, point: Point) -> Point {
+  Point { x, y } = @rotation.undo(point)
+
+  // Dividing last keeps a straight check's whole percentages exact.
+  Point { x: 100.0 * (x - @left) / (@right - @left), y: 100.0 * (y - @top) / (@bottom - @top) }
+}
+
 // One of the scan's four sides. `axis` is the way that it runs.
 table Side | axis: Axis | is_first: Bool {
   top      | :across    | true
@@ -78,16 +86,20 @@ const min_turn = 0.2
 // It takes this many tiles each way to see how a check is turned.
 const min_turned_tiles = 5
 
-// A straight check is taken to fill its scan. Returns none for a turned one that's too small to
-// measure.
-fn JudgedCheck.outline(self) -> Outline? {
-  straight = Outline {
+// A straight check is taken to fill its scan.
+fn Outline.straight(grid: Grid) -> Outline {
+  Outline {
     rotation: Rotation { sine: 0.0, cosine: 1.0 },
     left: 0.0,
-    right: F64(@grid.width),
+    right: F64(grid.width),
     top: 0.0,
-    bottom: F64(@grid.height),
+    bottom: F64(grid.height),
   }
+}
+
+// Returns none for a turned check that's too small to measure.
+fn JudgedCheck.outline(self) -> Outline? {
+  straight = Outline.straight(@grid)
 
   // One side isn't enough, since a light line along it looks like paper.
   grays = @grays() else return straight

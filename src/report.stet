@@ -76,6 +76,8 @@ fn title(flaw: Flaw) -> Text {
     :streaked(axis) => "streaked {axis.name}"
     :skewed(turn) => "skewed {turn.name}"
     :torn(corner) => "torn at the {corner.title}"
+    :obscured(field) => "{field} is obscured"
+    :blank(field) => "{field} is blank"
   }
 }
 

@@ -13,6 +13,8 @@ test "each flaw has its own title" {
   expect title(:skewed(:clockwise)) == "skewed clockwise"
   expect title(:skewed(:counterclockwise)) == "skewed counterclockwise"
   expect title(:torn(:bottom_left)) == "torn at the bottom left"
+  expect title(:obscured("amount")) == "amount is obscured"
+  expect title(:blank("code-line")) == "code-line is blank"
 }
 
 test "a file's name can't forge a line" {

@@ -21,6 +21,8 @@ pub const defaults = Thresholds {
   skew: snap_tilt(standard_tilt),
 }
 
+pub const default_ink: Half = round_down(15.0)
+
 // A tilt is used on both sides of 90 and below 180. 16-bit floats are an eighth apart there, so a
 // whole number of eighths gives the same tolerance every way.
 pub fn snap_tilt(degrees: Tilt) -> Half { round_down((degrees * 8.0).floor() / 8.0) }
@@ -92,4 +94,15 @@ pub proof fn storing_keeps_the_verdict(tile: Statistics, thresholds: Thresholds)
 
 pub fn judge_all(check: MeasuredCheck, thresholds: Thresholds) -> List<Verdict> {
   check.tiles.map(tile => judge(tile, thresholds))
+}
+
+// A printed line has a direction, so it isn't writing. A verdict's `edge` wouldn't do here, since a
+// flat tile has none, and `ink` may be below the threshold for flat.
+pub fn has_writing(tile: Statistics, ink: Half) -> Bool {
+  not is_below(tile.spread, ink) and tile.direction is none
+}
+
+// Whether each of a check's tiles has writing.
+pub fn find_writing(check: MeasuredCheck, ink: Half) -> List<Bool> {
+  check.tiles.map(tile => has_writing(tile, ink))
 }

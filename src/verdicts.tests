@@ -43,3 +43,16 @@ test "storing keeps the verdict a hair's breadth from each threshold" {
   tile = Statistics { mean: near, spread: each(near, 50.0), direction: near }
   expect judge(tile.store().load(), thresholds) == judge(tile, thresholds)
 }
+
+test "writing has no direction, and a spread that isn't below the threshold for ink" {
+  tile = Statistics { mean: 200.0, spread: 15.0, direction: none }
+  expect has_writing(tile, default_ink)
+  expect not has_writing(Statistics { ..tile, spread: 14.999 }, default_ink)
+  expect not has_writing(Statistics { ..tile, direction: each(0.0, 30.0, 90.0) }, default_ink)
+}
+
+test "a faint line isn't writing, even where it's flat and the threshold for ink is lower" {
+  line = Statistics { mean: 200.0, spread: 7.0, direction: 0.0 }
+  expect judge(line, defaults).is_flat and not has_writing(line, round_down(5.0))
+  expect has_writing(Statistics { ..line, direction: none }, round_down(5.0))
+}

@@ -1,0 +1,56 @@
+// The findings about the fields that the bank has to read.
+
+part of findings
+
+// `writing` says whether each tile has any.
+pub fn JudgedCheck.field_findings(self, layout: Layout, writing: [Bool]) -> List<Finding> {
+  require writing.size == @grid.tile_count()
+
+  standard = @without_skew()
+  if standard.darkness() is not none { return [] }
+  judge_layout(layout, standard.paper_tiles(writing))
+}
+
+// A tile whose middle is on the paper. `across` and `down` say where. They're rounded down, which
+// never crosses a field's side, since that's a whole percentage.
+data PaperTile { place: Place, across: Percent, down: Percent, is_covered: Bool, has_writing: Bool }
+
+fn JudgedCheck.paper_tiles(self, writing: [Bool]) -> List<PaperTile> {
+  require writing.size == @grid.tile_count()
+
+  paper = Outline.straight(@grid)
+  @tiles_where(_ => true).filter_map(place => {
+    position = paper.percentages(@middle(place))
+    tile = @at(place)
+    PaperTile {
+      place,
+      across: try position.x.floor().to_int(0, 99),
+      down: try position.y.floor().to_int(0, 99),
+      is_covered: tile.is_dark and tile.is_flat,
+      has_writing: writing[place.row * @grid.columns() + place.column],
+    }
+  })
+}
+
+fn PaperTile.is_in(self, field: Field) -> Bool {
+  field.left <= @across < field.right and field.top <= @down < field.bottom
+}
+
+fn judge_layout(layout: Layout, tiles: [PaperTile]) -> List<Finding> {
+  layout.fields.filter_map(field => judge_field(field, tiles))
+}
+
+fn judge_field(field: Field, tiles: [PaperTile]) -> Finding? {
+  inside = tiles.filter(tile => tile.is_in(field))
+  covered = inside.filter(tile => tile.is_covered)
+  if not covered.is_empty() {
+    return Finding { flaw: :obscured(field.name), tiles: covered.map(tile => tile.place) }
+  }
+
+  written = inside.count(tile => tile.has_writing)
+  if inside.is_empty() or 100 * written < field.least * inside.size {
+    return Finding { flaw: :blank(field.name), tiles: inside.map(tile => tile.place) }
+  }
+
+  none
+}
