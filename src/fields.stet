@@ -37,7 +37,12 @@ fn PaperTile.is_in(self, field: Field) -> Bool {
 }
 
 fn judge_layout(layout: Layout, tiles: [PaperTile]) -> List<Finding> {
-  layout.fields.filter_map(field => judge_field(field, tiles))
+  found = layout.fields.filter_map(field => judge_field(field, tiles))
+  if not found.any(finding => finding.flaw is :blank(_)) { return found }
+  turned = layout.fields.map(field => field.half_turned())
+  if turned.any(field => judge_field(field, tiles) is not none) { return found }
+  inside = tiles.filter(tile => turned.any(field => tile.is_in(field)))
+  [Finding { flaw: :upside_down, tiles: inside.map(tile => tile.place) }]
 }
 
 fn judge_field(field: Field, tiles: [PaperTile]) -> Finding? {

@@ -1,3 +1,4 @@
+import random
 import ./layouts
 import ./samples { Sample }
 import ./scans { Scan }
@@ -49,7 +50,7 @@ test "a field is blank if under its share of tiles have writing, and all of them
 }
 
 test "a field with no tile is blank, even if it needs no writing" {
-  expect judge_picture(["xx"], "memo 26 0 75 100 0") == [finding_at(:blank("memo"), [])]
+  expect judge_picture(["xx"], "memo 26 0 74 100 0") == [finding_at(:blank("memo"), [])]
 }
 
 test "a field is obscured by a tile that's dark and flat, and only those are listed" {
@@ -81,4 +82,98 @@ test "a sample's fields pass, but not once it's washed out" {
   expect field_flaws(scan) == []
   washed_out = Scan { ..scan, pixels: scan.pixels.map(gray => 220 + gray / 8) }
   expect field_flaws(washed_out) == [:blank("amount"), :blank("signature"), :blank("code-line")]
+}
+
+test "a check is upside down if its fields would pass that way, and each tile is listed once" {
+  expect judge_picture(["x.x.", "x...", "...."], "b 75 33 100 100 50\na 25 66 100 100 50")
+    == [finding_at(:upside_down, [(0, 0), (0, 1), (0, 2), (1, 0)])]
+}
+
+test "a check isn't upside down if any field would still be blank or obscured" {
+  expect judge_picture([each("x.x.", "xdx.")], "a 75 0 100 100 1\nb 50 0 75 100 1")
+    == [finding_at(:blank("a"), [(0, 3)])]
+}
+
+test "it takes a blank field to be upside down, which then replaces an obscured one too" {
+  expect judge_picture(["xx.d"], "a 75 0 100 100 1") == [finding_at(:obscured("a"), [(0, 3)])]
+  expect judge_picture(["xx.d"], "a 75 0 100 100 1\nb 50 0 75 100 1")
+    == [finding_at(:upside_down, [(0, 0), (0, 1)])]
+}
+
+test "a half-turned field's inside sides are still its left and its top" {
+  expect judge_picture(["x.", ".."], "memo 26 26 75 75 1") == [finding_at(:upside_down, [(0, 0)])]
+}
+
+// The rules for a straight check's fields, in the requirements' words and in whole numbers.
+fn plain_findings(grid: Grid, symbols: [u8], fields: [Field]) -> List<Finding> {
+  found = fields.filter_map(field => plain_finding(grid, symbols, field))
+  turned = fields.map(field => {
+    Field { name, left, top, right, bottom, least } = field
+    Field {
+      name,
+      left: 100 - right,
+      top: 100 - bottom,
+      right: 100 - left,
+      bottom: 100 - top,
+      least,
+    }
+  })
+
+  is_upside_down = found.any(finding => finding.flaw is :blank(_))
+    and turned.all(field => plain_finding(grid, symbols, field) is none)
+  if not is_upside_down { return found }
+  var indexes = turned.flat_map(field => plain_indexes(grid, field)).sorted()
+  indexes.dedup()
+  [numbered_finding(:upside_down, grid, indexes)]
+}
+
+fn plain_finding(grid: Grid, symbols: [u8], field: Field) -> Finding? {
+  indexes = plain_indexes(grid, field)
+  covered = indexes.filter(index => symbols[index] == 'd')
+  written = indexes.count(index => symbols[index] == 'x')
+  if covered.size > 0 {
+    numbered_finding(:obscured(field.name), grid, covered)
+  } else if indexes.size == 0 or 100 * written / indexes.size < field.least {
+    numbered_finding(:blank(field.name), grid, indexes)
+  } else {
+    none
+  }
+}
+
+fn plain_indexes(grid: Grid, field: Field) -> List<Int> {
+  List.filled_by(grid.tile_count(), index => index).filter(index => {
+    (x, y) = (16 * (index % grid.columns()), 16 * (index / grid.columns()))
+    (across, down) = (50 * (x + min(x + 16, grid.width)), 50 * (y + min(y + 16, grid.height)))
+    field.left * grid.width <= across < field.right * grid.width
+      and field.top * grid.height <= down < field.bottom * grid.height
+  })
+}
+
+fn numbered_finding(flaw: Flaw, grid: Grid, indexes: [Int]) -> Finding {
+  finding_at(flaw, indexes.map(index => (index / grid.columns(), index % grid.columns())))
+}
+
+test "a straight check's fields get the plain rules' findings, at any size" (seed: u32) {
+  var rng = random.new(seed)
+  for _ in 0..20 {
+    // In a side of 100 or 200 pixels, many middles fall just on a field's side.
+    sides = [100, 200, 64 + rng.below(200)]
+    grid = Grid { width: sides[rng.below(3)], height: sides[rng.below(3)] }
+    var symbols = List.filled_by(grid.tile_count(), _ => ".-x"[rng.below(3)])
+    symbols[rng.below(symbols.size)] = 'd'
+    lines = List.filled_by(1 + rng.below(3), number => {
+      (left, top) = (rng.below(100), rng.below(100))
+      (right, bottom) = (left + 1 + rng.below(100 - left), top + 1 + rng.below(100 - top))
+      "f{number} {left} {top} {right} {bottom} {rng.below(51)}"
+    })
+
+    // Every tile has the paper's gray, but for the dark one, so that the check is straight.
+    tiles = symbols.map(symbol => {
+      Statistics { ..statistics_for(symbol), mean: if symbol == 'd' { 20.0 } else { 225.0 } }
+    })
+
+    layout = lines.join("\n")
+    expect judge_fields(MeasuredCheck { grid, tiles }, layout)
+      == plain_findings(grid, symbols, layouts.parse(layout).fields)
+  }
 }

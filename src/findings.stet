@@ -22,6 +22,7 @@ pub type Flaw =
   | torn(Corner)
   | obscured(Name)
   | blank(Name)
+  | upside_down
 
 // A tile's place in the grid, counted from 0 at the top left.
 pub data Place { row: Int, column: Int }

@@ -21,6 +21,11 @@ pub data Field {
   least: Percent,
 } where left < right, top < bottom
 
+// Where the field would be if the check were upside down.
+pub fn Field.half_turned(self) -> Field {
+  Field { ..self, left: 100 - @right, top: 100 - @bottom, right: 100 - @left, bottom: 100 - @top }
+}
+
 pub data Layout { fields: List<Field> }
   where 1 <= fields.size <= max_fields,
     every i in 0..fields.size {

@@ -78,6 +78,7 @@ fn title(flaw: Flaw) -> Text {
     :torn(corner) => "torn at the {corner.title}"
     :obscured(field) => "{field} is obscured"
     :blank(field) => "{field} is blank"
+    :upside_down => "upside down"
   }
 }
 

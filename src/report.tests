@@ -15,6 +15,7 @@ test "each flaw has its own title" {
   expect title(:torn(:bottom_left)) == "torn at the bottom left"
   expect title(:obscured("amount")) == "amount is obscured"
   expect title(:blank("code-line")) == "code-line is blank"
+  expect title(:upside_down) == "upside down"
 }
 
 test "a file's name can't forge a line" {
