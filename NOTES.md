@@ -34,7 +34,7 @@ None.
 - A field is obscured if one of its tiles is both dark and flat. Otherwise it's blank if under LEAST percent of its tiles have writing, or it has no tile.
 - A check is upside down if a field is blank, and none would be blank or obscured with the layout turned half round. That replaces all of the fields' findings. An obscured field alone never makes a check upside down.
 - The fields' findings follow the others, in the layout's order. Fields aren't judged in a check that's too dark.
-- A straight check's fields are measured on the whole scan, and a turned one's on the rectangle around its paper.
+- A straight check's fields are measured on the whole scan, and a turned one's on the rectangle around its paper. For this, a check also counts as straight if there's no backdrop at any corner of its scan, or the scan is 64 pixels or less either way.
 - A line of a layout may have spaces or tabs before and after its parts, and is blank if it has nothing else. A comment's `#` has to be the line's first byte. A number is only digits.
 - A layout's lines are counted from 1, including those that are skipped. A name's second use is the bad line, and so is a 33rd field.
 - A bad or unreadable layout, or `--ink` with no layout, is refused before any scan is read.

@@ -18,7 +18,7 @@ data PaperTile { place: Place, across: Percent, down: Percent, is_covered: Bool,
 fn JudgedCheck.paper_tiles(self, writing: [Bool]) -> List<PaperTile> {
   require writing.size == @grid.tile_count()
 
-  paper = Outline.straight(@grid)
+  paper = @field_outline()
   @tiles_where(_ => true).filter_map(place => {
     position = paper.percentages(@middle(place))
     tile = @at(place)
@@ -30,6 +30,12 @@ fn JudgedCheck.paper_tiles(self, writing: [Bool]) -> List<PaperTile> {
       has_writing: writing[place.row * @grid.columns() + place.column],
     }
   })
+}
+
+// Without backdrop at a corner, the outline would only be following print or shading.
+fn JudgedCheck.field_outline(self) -> Outline {
+  shows_backdrop = Corner.all.any(corner => @gap(corner).tiles > 0)
+  if shows_backdrop and @outline() is some(paper) { paper } else { Outline.straight(@grid) }
 }
 
 fn PaperTile.is_in(self, field: Field) -> Bool {

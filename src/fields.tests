@@ -177,3 +177,109 @@ test "a straight check's fields get the plain rules' findings, at any size" (see
       == plain_findings(grid, symbols, layouts.parse(layout).fields)
   }
 }
+
+// Where a pixel of a turned sample is on its paper, in percent.
+fn on_sample(scan: Scan, sample: Sample, x: F64, y: F64) -> (F64, F64) {
+  (sine, cosine) = (sample.turn.to_radians().sin(), sample.turn.to_radians().cos())
+  (right, below) = (x - F64(scan.width) / 2.0, y - F64(scan.height) / 2.0)
+  (width, height) = (6.0 * F64(sample.dpi), 2.75 * F64(sample.dpi))
+  (
+    50.0 + 100.0 * (right * cosine - below * sine) / width,
+    50.0 + 100.0 * (right * sine + below * cosine) / height,
+  )
+}
+
+// Draws a sample, with this gray wherever `is_painted` says, by percentages of the paper.
+fn painted(sample: Sample, gray: u8, is_painted: fn(F64, F64) -> Bool) -> Scan {
+  var scan = sample.draw()
+  for at in 0..scan.pixels.size {
+    (x, y) = on_sample(scan, sample, F64(at % scan.width) + 0.5, F64(at / scan.width) + 0.5)
+    if is_painted(x, y) { scan.pixels[at] = gray }
+  }
+
+  scan
+}
+
+test "a turned sample's fields pass, unless it's upside down too" {
+  turn = each(0.4, -3.0, 11.0, -20.0)
+  expect field_flaws(Sample { turn }.draw()) == []
+  expect field_flaws(Sample { turn: turn - 180.0.copysign(turn) }.draw()) == [:upside_down]
+}
+
+test "a missing signature is found at any turn, though its line is still there" {
+  sample = Sample { turn: each(0.0, 0.4, -3.0, 11.0, -20.0) }
+  scan = painted(sample, 225, (x, y) => 60.0 < x < 90.0 and 73.0 < y < 79.0)
+  expect field_flaws(scan) == [:blank("signature")]
+}
+
+test "an amount that's blacked out is found at any turn" {
+  sample = Sample { turn: each(0.0, -0.4, 3.0, -11.0, 20.0) }
+  scan = painted(sample, 10, (x, y) => 78.0 < x < 96.0 and 34.0 < y < 45.0)
+  expect field_flaws(scan) == [:obscured("amount")]
+}
+
+// How many pixels out the fields could be, at the worst of a sample's corners.
+fn misplacement(scan: Scan, sample: Sample) -> F64 {
+  (check, thresholds) = (statistics.measure(scan), verdicts.defaults)
+  paper = JudgedCheck {
+    grid: check.grid,
+    thresholds,
+    verdicts: verdicts.judge_all(check, thresholds),
+  }.field_outline()
+
+  var worst = 0.0
+  for corner in Corner.all {
+    point = paper.point(corner, 0.0, 0.0)
+    (found, (x, y)) = (paper.percentages(point), on_sample(scan, sample, point.x, point.y))
+    worst = max(worst, max(6.0 * (found.x - x).abs(), 2.75 * (found.y - y).abs()))
+  }
+
+  worst * F64(sample.dpi) / 100.0
+}
+
+test "fields are within 2 pixels from one degree up, even in a dim or torn check" {
+  turn = each(1.0, -2.5, 7.0, -13.0, 20.0)
+  sample = each(Sample { turn, paper: 150 }, Sample { turn, tear: [:top_left, :bottom_left] })
+  expect misplacement(sample.draw(), sample) <= 2.0
+}
+
+test "fields are within 16 pixels at a slighter turn, or with a light line along an edge" {
+  sample = Sample { turn: each(0.2, -0.5, 0.9, -7.0), paper: each(u8(150), 255), dpi: 207 }
+  var scan = sample.draw()
+  expect misplacement(scan, sample) <= 16.0
+  scan.pixels[..8 * scan.width].fill(255)
+  expect misplacement(scan, sample) <= 16.0
+}
+
+test "a slanted border that's printed on a straight check doesn't turn its fields" {
+  grid = Grid { width: 320, height: 160 }
+  var symbols = List.filled_by(grid.tile_count(), index => {
+    (row, column) = (index / 20, index % 20)
+    is_border = row < 3 - column / 7 or row >= 9 - column / 7 or column is 0 | 19
+    if is_border { u8('x') } else { '.' }
+  })
+
+  symbols[4 * 20 + 15] = 'd'
+  tiles = symbols.map(symbol => {
+    Statistics {
+      ..statistics_for(symbol),
+      mean: match symbol {
+        'd' => 20.0
+        'x' => 150.0
+        else => 225.0
+      },
+    }
+  })
+
+  layout = "memo 0 0 30 100 100\namount 30 0 100 100 0"
+  expect judge_fields(MeasuredCheck { grid, tiles }, layout)
+    == plain_findings(grid, symbols, layouts.parse(layout).fields)
+}
+
+test "a scan that's too small to show its turn still has its fields judged" {
+  grid = Grid { width: 48, height: 48 }
+  means = [20.0, 130.0, 130.0, 170.0, 250.0, 170.0, 130.0, 170.0, 130.0]
+  tiles = means.map(mean => Statistics { mean, spread: 30.0, direction: 10.0 })
+  expect judge_fields(MeasuredCheck { grid, tiles }, "memo 34 34 66 66 1")
+    == [finding_at(:blank("memo"), [(1, 1)])]
+}
