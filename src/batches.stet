@@ -10,15 +10,19 @@ import crc
 import ./halves { Half }
 import ./statistics { MeasuredCheck, Stored }
 import ./tiling { Grid }
-import ./verdicts { Thresholds }
+import ./verdicts { Criteria, FieldRules, Thresholds }
 
 pub const magic = "CKB1"
 const header_size = 16
 
-// `thresholds` are the ones that the batch was scanned with.
-pub data Batch { thresholds: Thresholds, entries: List<Entry> }
+// `thresholds` and `field_rules` are the ones that the batch was scanned with.
+pub data Batch { thresholds: Thresholds, entries: List<Entry>, field_rules: FieldRules? }
 
 Batch is Bytes { is_saved = true }
+
+pub fn Batch.criteria(self) -> Criteria {
+  Criteria { thresholds: @thresholds, field_rules: @field_rules }
+}
 
 pub data Entry { name: Text, content: Content }
 

@@ -1,3 +1,4 @@
+import ./layouts
 import ./samples { Sample }
 
 fn batch_of(check: StoredCheck) -> Batch {
@@ -5,7 +6,7 @@ fn batch_of(check: StoredCheck) -> Batch {
     Entry { name: "a", content: :measured(check) },
     Entry { name: "b", content: :rejected("bad") },
   ]
-  Batch { thresholds: verdicts.defaults, entries }
+  Batch { thresholds: verdicts.defaults, entries, field_rules: none }
 }
 
 fn sample_batch(dpi: Int) -> Batch { batch_of(store(statistics.measure(Sample { dpi }.draw()))) }
@@ -53,4 +54,14 @@ test "a damaged file with a good checksum is refused, or else can be judged" (
       expect verdicts.judge_all(check.load(), batch.thresholds).size == check.grid.tile_count()
     }
   }
+}
+
+test "a stored layout reads back, and is refused if a file couldn't have given it" {
+  layout = layouts.parse("first 1 2 3 4 5\nfirsu 1 2 3 4 5")
+  batch = Batch { ..sample_batch(5), field_rules: FieldRules { layout, ink: 7 } }
+  expect decode(batch.encode()) == batch
+
+  var file = batch.encode().replace("firsu", each("first", "fir\nu"))
+  file.store_le32(12, crc.crc32(0, file[16..]))
+  expect decode(file) fails :damaged
 }

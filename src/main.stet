@@ -5,16 +5,17 @@ import parallel
 import ./batches { Batch, Entry }
 import ./findings { JudgedCheck }
 import ./halves { Amount, Half }
+import ./layouts { Layout }
 import ./report { Outcome }
 import ./samples { Sample }
 import ./scans { Scan }
 import ./statistics { MeasuredCheck }
-import ./verdicts { Thresholds }
+import ./verdicts { Criteria, FieldRules, Thresholds }
 
 // The only way to replace a file is straight after `check_replaceable` has passed it.
 claim never uses files except [files.read, io.save_new, save_batch]
 
-// Finds check scans that are too dark, streaked, skewed or missing a corner.
+// Finds check scans that are too dark, streaked, skewed or torn, or whose fields can't be read.
 type Command =
   | scan(files: Files, Saving, Judging)  // examine scans
   | review(batch: cli.File, Judging)     // judge stored statistics, without the scans
@@ -32,6 +33,8 @@ data Judging {
   backdrop: Amount?,     // a tile with a mean below this has no paper in it (60)
   flat: Amount?,         // a tile with a spread below this has nothing on it (10)
   skew: verdicts.Tilt?,  // edges that are turned this many degrees are skewed (2)
+  layout: cli.File?,     // judge the fields that this file lists
+  ink: Amount?,          // a field's tile with a spread below this has no writing (15)
   brief: Bool,           // leave out the tiles behind each finding
 }
 
@@ -60,6 +63,36 @@ fn Judging.thresholds(self, others: Thresholds) -> Thresholds {
 spec fn is_chosen(threshold: Half, given: Amount?, other: Half) -> Bool {
   amount = given else return threshold == other
   every bits: Half { (bits <= threshold) == (halves.value(bits) <= amount) }
+}
+
+// Reads any layout that was given, and keeps whatever wasn't given.
+fn Judging.criteria(self, others: Criteria) -> Criteria {
+  layout = @layout.map(file => read_layout(file))
+  Criteria {
+    thresholds: @thresholds(others.thresholds),
+    field_rules: choose_field_rules(layout, @ink, others.field_rules),
+  }
+}
+
+fn choose_field_rules(layout: Layout?, ink: Amount?, others: FieldRules?) -> FieldRules? {
+  chosen = layout else others?.layout else {
+    if ink is not none { fail InkWithoutLayout {} }
+    return none
+  }
+
+  other_ink = others?.ink else verdicts.default_ink
+  FieldRules { layout: chosen, ink: ink.map(spread => halves.round_down(spread)) else other_ink }
+}
+
+type InkWithoutLayout {}
+
+InkWithoutLayout is Shown {
+  fn text(self) -> LogLine { "--ink needs a layout, which --layout gives" }
+}
+
+fn read_layout(file: cli.File) -> Layout {
+  contents = io.read(file.path())
+  layouts.parse(contents) catch problem { fail Refusal { name: file.text(), reason: "{problem}" } }
 }
 
 type Refusal { name: Text, reason: LogLine }
@@ -104,26 +137,35 @@ fn read_pixels(file: io.File, header: scans.Header) -> Scan {
   Scan { width: header.width, height: header.height, pixels }
 }
 
-fn examine(check: MeasuredCheck, thresholds: Thresholds) -> Outcome {
-  judged = verdicts.judge_all(check, thresholds)
-  :examined(JudgedCheck { grid: check.grid, thresholds, verdicts: judged }.findings())
+fn examine(check: MeasuredCheck, criteria: Criteria) -> Outcome {
+  thresholds = criteria.thresholds
+  judged = JudgedCheck {
+    grid: check.grid,
+    thresholds,
+    verdicts: verdicts.judge_all(check, thresholds),
+  }
+
+  var found = judged.findings()
+  if criteria.field_rules is some(rules) {
+    found.append(judged.field_findings(rules.layout, verdicts.find_writing(check, rules.ink)))
+  }
+
+  :examined(found)
 }
 
 // Judges a file by its unrounded statistics. Also returns what to store, unless that isn't
 // wanted or the file couldn't be read.
-fn scan_file(file: cli.File, thresholds: Thresholds, is_saving: Bool) -> (Outcome, Entry?) {
+fn scan_file(file: cli.File, criteria: Criteria, is_saving: Bool) -> (Outcome, Entry?) {
   // The outcome is that of the file's own scan, and it's rejected only if that couldn't be had.
   claim before read_scan(path) { path == file.path() }
   claim read_scan.calls.size == 1
   claim (result.0 is :rejected(_)) == read_scan failed _
-  claim every read_scan(_) returned scan {
-    result.0 == examine(statistics.measure(scan), thresholds)
-  }
+  claim every read_scan(_) returned scan { result.0 == examine(statistics.measure(scan), criteria) }
 
   // What's stored is that scan's statistics, and a review of it has the same outcome.
   claim if is_saving { (result.1 is none) == read_scan failed io.Error(_) }
   claim if result.1 is some(entry) {
-    entry.name == file.text() and review_entry(entry, thresholds) == result.0
+    entry.name == file.text() and review_entry(entry, criteria) == result.0
   }
 
   claim every read_scan(_) returned scan {
@@ -142,22 +184,22 @@ fn scan_file(file: cli.File, thresholds: Thresholds, is_saving: Bool) -> (Outcom
   }
 
   check = statistics.measure(scan)
-  proof a_review_finds_what_a_scan_would(name, check, thresholds)
+  proof a_review_finds_what_a_scan_would(name, check, criteria)
   entry = if is_saving { Entry { name, content: :measured(batches.store(check)) } } else { none }
-  (examine(check, thresholds), entry)
+  (examine(check, criteria), entry)
 }
 
 // Returns each file's outcome, and the entries that there are to store.
 fn scan_files(
   files: [cli.File],
-  thresholds: Thresholds,
+  criteria: Criteria,
   is_saving: Bool,
 ) -> (List<(Text, Outcome)>, List<Entry>) {
   // Each file has its own outcome, under its own name and in its own place.
   claim result.0.size == files.size
   claim every index, file in files {
     result.0[index].0 == file.text() and any scan_file(scanned, used, _) returned found {
-      scanned == file and used == thresholds and found.0 == result.0[index].1
+      scanned == file and used == criteria and found.0 == result.0[index].1
     }
   }
 
@@ -169,7 +211,7 @@ fn scan_files(
   claim if result.1.size == files.size {
     every index, entry in result.1 {
       result.0[index].0 == entry.name
-        and result.0[index].1 == review_entry(entry, thresholds)
+        and result.0[index].1 == review_entry(entry, criteria)
         and any scan_file(scanned, _, _) returned found {
           scanned == files[index] and found.1 == entry
         }
@@ -177,16 +219,16 @@ fn scan_files(
   }
 
   var outcomes = List<(Text, Outcome)>(), entries = List<Entry>()
-  results = cores.map(files, file => scan_file(file, thresholds, is_saving))
+  results = cores.map(files, file => scan_file(file, criteria, is_saving))
   prove every index, file in files {
     any scan_file(scanned, used, _) returned found {
-      scanned == file and used == thresholds and found == results[index]
+      scanned == file and used == criteria and found == results[index]
     }
   }
 
   prove every index, file in files {
     if results[index].1 is some(entry) {
-      entry.name == file.text() and review_entry(entry, thresholds) == results[index].0
+      entry.name == file.text() and review_entry(entry, criteria) == results[index].0
     }
   }
 
@@ -216,7 +258,9 @@ fn scan_files(
 fn scan_batch(files: [cli.File], save: cli.File?, judging: Judging) -> u8 {
   // The report is of all the files, and its exit code is the command's.
   claim before print_report(outcomes, used, is_brief) {
-    used == judging.thresholds(verdicts.defaults)
+    (any Judging.criteria(options, others) returned chosen {
+      identical(options, judging) and others == verdicts.default_criteria and chosen == used
+    })
       and is_brief == judging.brief
       and any scan_files(given, judged_by, _) returned scanned {
         given == files and judged_by == used and scanned.0 == outcomes
@@ -235,26 +279,26 @@ fn scan_batch(files: [cli.File], save: cli.File?, judging: Judging) -> u8 {
     any save_batch(file, _) returned _ { file == target }
   }
 
-  // What's saved reads back as the files' entries and the report's thresholds, and a review of it
+  // What's saved reads back as the files' entries and the report's criteria, and a review of it
   // has the report's outcomes.
   claim before print_report(outcomes, used, _) {
     every save_batch(_, saved) returned _ {
       batches.decode(saved) returns batch
-        and batch.thresholds == used
+        and batch.criteria() == used
         and review_entries(batch.entries, used) == outcomes
         and any scan_files(_, _, _) returned scanned { scanned.1 == batch.entries }
     }
   }
 
   if save is some(target) { check_replaceable(target) }
-  thresholds = judging.thresholds(verdicts.defaults)
-  (outcomes, entries) = scan_files(files, thresholds, save is not none)
+  criteria = judging.criteria(verdicts.default_criteria)
+  (outcomes, entries) = scan_files(files, criteria, save is not none)
 
   // This comes before the report, which ends the program if its reader has gone.
   if save is some(target) {
     // A mistyped name or a failing disk mustn't cost the clerk an earlier batch.
     if entries.size == files.size {
-      batch = Batch { thresholds, entries }
+      batch = Batch { thresholds: criteria.thresholds, entries, field_rules: criteria.field_rules }
       proof batches.a_batch_reads_back(batch)
       save_batch(target, batch.encode())
     } else {
@@ -262,7 +306,7 @@ fn scan_batch(files: [cli.File], save: cli.File?, judging: Judging) -> u8 {
     }
   }
 
-  print_report(outcomes, thresholds, judging.brief)
+  print_report(outcomes, criteria, judging.brief)
 }
 
 // A scan may have taken the name while the others were being examined, so it's checked again.
@@ -333,33 +377,38 @@ fn read_batch(file: cli.File) -> Batch {
 
 fn review_batch(batch: Batch, judging: Judging) -> u8 {
   claim before print_report(outcomes, used, is_brief) {
-    used == judging.thresholds(batch.thresholds)
+    (any Judging.criteria(options, others) returned chosen {
+      identical(options, judging) and others == batch.criteria() and chosen == used
+    })
       and is_brief == judging.brief
       and outcomes == review_entries(batch.entries, used)
   }
 
-  claim print_report.calls.size == 1 and print_report returned result
-
-  thresholds = judging.thresholds(batch.thresholds)
-  print_report(review_entries(batch.entries, thresholds), thresholds, judging.brief)
-}
-
-fn review_entries(entries: [Entry], thresholds: Thresholds) -> List<(Text, Outcome)> {
-  claim result.size == entries.size
-  claim every index, entry in entries {
-    result[index].0 == entry.name and result[index].1 == review_entry(entry, thresholds)
+  claim fails == Judging.criteria failed _
+  claim if succeeds {
+    print_report.calls.size == 1 and print_report returned result
   }
 
-  parallel.map(entries, entry => (entry.name, review_entry(entry, thresholds)))
+  criteria = judging.criteria(batch.criteria())
+  print_report(review_entries(batch.entries, criteria), criteria, judging.brief)
 }
 
-fn review_entry(entry: Entry, thresholds: Thresholds) -> Outcome {
+fn review_entries(entries: [Entry], criteria: Criteria) -> List<(Text, Outcome)> {
+  claim result.size == entries.size
+  claim every index, entry in entries {
+    result[index].0 == entry.name and result[index].1 == review_entry(entry, criteria)
+  }
+
+  parallel.map(entries, entry => (entry.name, review_entry(entry, criteria)))
+}
+
+fn review_entry(entry: Entry, criteria: Criteria) -> Outcome {
   // Any entry that decodes can be judged, whoever wrote it.
   claim never panics
   claim terminates
 
   match entry.content {
-    :measured(stored) => examine(stored.load(), thresholds)
+    :measured(stored) => examine(stored.load(), criteria)
     :rejected(reason) => :rejected(reason)
   }
 }
@@ -367,17 +416,17 @@ fn review_entry(entry: Entry, thresholds: Thresholds) -> Outcome {
 pub proof fn a_review_finds_what_a_scan_would(
   name: Text,
   check: MeasuredCheck,
-  thresholds: Thresholds,
+  criteria: Criteria,
 ) {
-  claim review_entry(Entry { name, content: :measured(batches.store(check)) }, thresholds)
-    == examine(check, thresholds)
+  claim review_entry(Entry { name, content: :measured(batches.store(check)) }, criteria)
+    == examine(check, criteria)
 
-  batches.storing_keeps_every_verdict(check, thresholds)
+  batches.storing_keeps_every_verdict(check, criteria.thresholds)
 }
 
 // So raising `--skew` never lets a torn check pass.
-pub proof fn skew_has_no_say_in_tears(check: MeasuredCheck, first: Thresholds, second: Thresholds) {
-  require first.dark == second.dark, first.backdrop == second.backdrop, first.flat == second.flat
+pub proof fn skew_has_no_say_in_tears(check: MeasuredCheck, first: Criteria, second: Criteria) {
+  require Thresholds { ..first.thresholds, skew: second.thresholds.skew } == second.thresholds
 
   claim examine(check, first) is :examined(found)
     and examine(check, second) is :examined(others)
@@ -385,17 +434,17 @@ pub proof fn skew_has_no_say_in_tears(check: MeasuredCheck, first: Thresholds, s
 }
 
 // Returns the exit code.
-fn print_report(outcomes: [(Text, Outcome)], thresholds: Thresholds, is_brief: Bool) -> u8 {
+fn print_report(outcomes: [(Text, Outcome)], criteria: Criteria, is_brief: Bool) -> u8 {
   claim (result == 0) == every named in outcomes { report.is_usable(named.1) }
   claim result == report.exit_code_for(outcomes)
 
   // It prints the heading, each file's lines in order, the summary and nothing else.
   claim Console.print.calls.map(call => call.args.t)
-    == [report.heading(thresholds)]
+    == [report.heading(criteria)]
       + outcomes.map(named => report.describe(named.0, named.1, is_brief))
       + [report.Tally.of(outcomes).summary()]
 
-  Console.print(report.heading(thresholds))
+  Console.print(report.heading(criteria))
   for (name, outcome) in outcomes { Console.print(report.describe(name, outcome, is_brief)) }
   tally = report.Tally.of(outcomes)
   Console.print(tally.summary())

@@ -1,4 +1,5 @@
 // These tests run the real main on a simulated machine.
+import codec
 import server/scenarios {
   CommandResult, check_all_or_nothing, check_concurrent, read_file, read_file_bytes, run_command,
   write_file,
@@ -407,5 +408,193 @@ test "a check's stored statistics can be printed" with scenarios {
       exit_code: 2,
       stderr: "checkscan: \"b\": the batch has no check of that name\n",
     }
+  })
+}
+
+const personal_layout = """
+  # NAME LEFT TOP RIGHT BOTTOM LEAST
+  amount 78 33 96 45 10
+  signature 55 71 96 82 5
+  code-line 9 86 72 95 20
+
+  """
+
+test "an upside-down check is held back, and a review uses the stored layout" with scenarios {
+  set_time_limit(120s)
+  with_tool(() => {
+    expect run_command("sample good.scan") == CommandResult {}
+    expect run_command("sample flipped.scan --turn 180") == CommandResult {}
+    expect run_command("sample turned.scan --turn 15") == CommandResult {}
+    write_file("personal.layout", personal_layout)
+    lines = """
+      thresholds: dark 110, backdrop 60, flat 10, skew 20, ink 15
+      fields: amount, signature, code-line
+      good.scan: usable
+      flipped.scan: unusable
+        upside down (317 tiles)
+          rows 2-4: columns 21-67
+          rows 6-9: columns 3-33
+          rows 19-22: columns 3-15
+      turned.scan: usable
+      2 usable, 1 unusable, 0 rejected
+
+      """
+    brief = lines.split('\n').filter(line => not line.starts_with("    ")).join("\n")
+    options = "--layout personal.layout --skew 20 --save monday.stats --brief"
+    expect run_command("scan good.scan flipped.scan turned.scan {options}")
+      == CommandResult { exit_code: 1, stdout: brief }
+
+    write_file("personal.layout", "memo 10 72 44 82 50\n")
+    expect run_command("review monday.stats") == CommandResult { exit_code: 1, stdout: lines }
+  })
+}
+
+// It has a dark cross, a faint one, a dark tile and a printed line.
+fn small_scan() -> List<u8> {
+  pixels = List.filled_by(100 * 80, at => {
+    match (at % 100, at / 100) {
+      (23..=24, 18..=29) | (18..=29, 23..=24) | (64..=79, 16..=31) | (16..=63, 55..=56) => u8('#')
+      (39..=40, 18..=29) | (34..=45, 23..=24) => 'F'
+      else => 'x'
+    }
+  })
+
+  Scan { width: 100, height: 80, pixels }.encode()
+}
+
+test "blank and obscured fields are reported, and a review can try another layout" with scenarios {
+  with_tool(() => {
+    write_file("small.scan", small_scan())
+    write_file("dark.scan", scan_from(["#"]).encode())
+    write_file(
+      "small.layout",
+      "payee 8 30 72 50 50\r\n\r\namount\t72 20 100 40 0\r\nsignature 10 60 70 80 1\r\n"
+        + "memo 0 80 100 100 0\r\ntiny 0 0 5 5 0\r\n",
+    )
+    scanned = """
+      {default_heading}, ink 15
+      fields: payee, amount, signature, memo, tiny
+      small.scan: unusable
+        amount is obscured (1 tile)
+          row 1: column 4
+        signature is blank (3 tiles)
+          row 3: columns 1-3
+        tiny is blank (0 tiles)
+      dark.scan: unusable
+        too dark (1 tile)
+          row 0: column 0
+      0 usable, 2 unusable, 0 rejected
+
+      """
+    expect run_command("scan small.scan dark.scan --layout small.layout --save small.stats")
+      == CommandResult { exit_code: 1, stdout: scanned }
+
+    write_file("payee.layout", "payee 8 30 72 50 50\n")
+    reviewed = """
+      {default_heading}, ink 20.296875
+      fields: payee
+      small.scan: unusable
+        payee is blank (4 tiles)
+          row 1: columns 0-3
+      dark.scan: unusable
+        too dark (1 tile)
+          row 0: column 0
+      0 usable, 2 unusable, 0 rejected
+
+      """
+    expect run_command("review small.stats --layout payee.layout --ink 20.3")
+      == CommandResult { exit_code: 1, stdout: reviewed }
+  })
+}
+
+test "a review keeps the stored layout or ink, unless it's given one" with scenarios {
+  (saved_with, given, same_as) = each(
+    (" --layout payee --ink 30", "", "--layout payee --ink 30"),
+    (" --layout payee --ink 30", " --ink 0", "--layout payee --ink 0"),
+    (" --layout payee --ink 30", " --layout amount", "--layout amount --ink 30"),
+    (" --layout payee", " --dark 130", "--layout payee --dark 130"),
+    ("", " --layout payee", "--layout payee"),
+  )
+  with_tool(() => {
+    write_file("a", small_scan())
+    write_file("payee", "payee 8 30 72 50 50")
+    write_file("amount", "amount 72 20 100 40 0")
+    expect run_command("scan a --save batch{saved_with}").stderr == ""
+    scanned = run_command("scan a {same_as}")
+    expect scanned.exit_code < 2 and run_command("review batch{given}") == scanned
+  })
+}
+
+test "the fields' findings follow the others, and --skew has no say in them" with scenarios {
+  with_tool(() => {
+    sample = Sample { turn: 6.0, streak: [150], tear: [:top_left], dpi: 100 }
+    write_file("a", sample.draw().encode())
+    write_file("layout", "corner 0 0 10 20 0\nmargin 40 4 60 16 100")
+    skew = each("0.125", "5", "44")
+    without = run_command("scan a --skew {skew} --brief").stdout.lines()
+    expect without.any(line => line.starts_with("  torn"))
+    with_layout =
+      run_command("scan a --skew {skew} --brief --layout layout --ink 40").stdout.lines()
+    expect with_layout[2..with_layout.size - 1]
+      == without[1..without.size - 1]
+        + ["  corner is obscured (6 tiles)", "  margin is blank (16 tiles)"]
+  })
+}
+
+test "a bad layout or a stray --ink is refused, with no report and nothing saved" with scenarios {
+  (option, message) = each(
+    ("--layout bad", "\"bad\": line 3: LEFT has to be under RIGHT, and TOP under BOTTOM"),
+    ("--layout empty", "\"empty\": it lists no fields"),
+    ("--layout missing", "\"missing\": no such file or folder"),
+    ("--ink 15", "--ink needs a layout, which --layout gives"),
+  )
+  with_saved_batch(() => {
+    earlier = read_file_bytes("batch")
+    write_file("bad", "# Two fields\namount 78 33 96 45 10\nsignature 55 82 96 82 5\n")
+    write_file("empty", "# No fields\n")
+    refused = CommandResult { exit_code: 2, stderr: "checkscan: {message}\n" }
+    command = each("scan b", "scan b --save batch", "scan b --save new", "review batch")
+    expect run_command("{command} {option}") == refused
+    expect read_file_bytes("batch") == earlier and read_file_bytes("new") is none
+  })
+}
+
+test "--ink has the range of --flat" with scenarios {
+  (ink, exit_code) = each(("0", 0), ("255", 1), ("255.1", 2), ("-1", 2), ("NaN", 2))
+  with_tool(() => {
+    write_file("a", small_scan())
+    write_file("layout", "payee 8 30 72 50 50")
+    expect run_command("scan a --layout layout --ink={ink}").exit_code == exit_code
+  })
+}
+
+// The program wrote this before it had layouts. Its check has a cross beside a blank tile.
+const batch_without_layouts = "434b42317500000000000000578bf23482ebb2abed84700daf43376732b7190049190042198053194056a202df307c534161c1611a84f83516b58bbedff6e902bf53000082ff6e98fb10182062e0e0e902275ae05a45656d707479c1389e5825697420646f65736e277420737461727420776974682061207363616e277320686561646572"
+
+test "a batch from before layouts can be reviewed, with one or without" with scenarios {
+  with_tool(() => {
+    write_file("old", codec.from_hex(batch_without_layouts) else panic("it's hexadecimal"))
+    write_file("layout", "amount 0 0 50 100 100\nsignature 50 0 100 100 1")
+    without = """
+      thresholds: dark 100, backdrop 60, flat 10, skew 3
+      a: usable
+      empty: rejected: it doesn't start with a scan's header
+      1 usable, 0 unusable, 1 rejected
+
+      """
+    expect run_command("review old") == CommandResult { exit_code: 2, stdout: without }
+    with_layout = """
+      thresholds: dark 100, backdrop 60, flat 10, skew 3, ink 15
+      fields: amount, signature
+      a: unusable
+        signature is blank (1 tile)
+          row 0: column 1
+      empty: rejected: it doesn't start with a scan's header
+      0 usable, 1 unusable, 1 rejected
+
+      """
+    expect run_command("review old --layout layout")
+      == CommandResult { exit_code: 2, stdout: with_layout }
+    expect run_command("review old --ink 20") is CommandResult { exit_code: 2, stdout: "", .. }
   })
 }

@@ -5,7 +5,7 @@ import ./findings { Finding, Flaw, Place }
 import ./halves { value }
 import ./statistics { Statistics }
 import ./tiling { Grid }
-import ./verdicts { Thresholds }
+import ./verdicts { Criteria, Thresholds }
 
 pub type Outcome = examined(List<Finding>) | rejected(Text)
 
@@ -48,9 +48,12 @@ pub fn Tally.summary(self) -> Text {
   "{@usable} usable, {@unusable} unusable, {@rejected} rejected"
 }
 
-pub fn heading(thresholds: Thresholds) -> Text {
-  Thresholds { dark, backdrop, flat, skew } = thresholds
-  "thresholds: dark {value(dark)}, backdrop {value(backdrop)}, flat {value(flat)}, skew {value(skew)}"
+pub fn heading(criteria: Criteria) -> Text {
+  Thresholds { dark, backdrop, flat, skew } = criteria.thresholds
+  line = "thresholds: dark {value(dark)}, backdrop {value(backdrop)}, flat {value(flat)}, skew {value(skew)}"
+  rules = criteria.field_rules else return line
+  names = rules.layout.fields.map(field => field.name).join(", ")
+  "{line}, ink {value(rules.ink)}\nfields: {names}"
 }
 
 // Returns the lines about one file. Its name can't add lines of its own.

@@ -1,6 +1,7 @@
 // What a tile's statistics say about it. This is the only module that compares them with anything.
 
 import ./halves { Amount, Half, is_below, round_down }
+import ./layouts { Layout }
 import ./statistics { MeasuredCheck, Statistics }
 import ./tiling { tile_size }
 
@@ -9,6 +10,12 @@ import ./tiling { tile_size }
 // `skew` degrees of level or upright are square.
 pub data Thresholds { dark: Half, backdrop: Half, flat: Half, skew: Half }
   where halves.value(skew) < 45.0
+
+// Tiles with a spread below `ink` have no writing. That threshold only exists beside a layout.
+pub data FieldRules { layout: Layout, ink: Half }
+
+// All that a check is judged by.
+pub data Criteria { thresholds: Thresholds, field_rules: FieldRules? }
 
 pub type Tilt = F64 where 0.125 <= it < 45.0
 
@@ -20,6 +27,8 @@ pub const defaults = Thresholds {
   flat: round_down(10.0),
   skew: snap_tilt(standard_tilt),
 }
+
+pub const default_criteria = Criteria { thresholds: defaults, field_rules: none }
 
 pub const default_ink: Half = round_down(15.0)
 
