@@ -62,6 +62,10 @@ pub proof fn storing_keeps_every_verdict(check: MeasuredCheck, thresholds: Thres
   }
 }
 
+pub proof fn storing_keeps_all_writing(check: MeasuredCheck, ink: Half) {
+  claim verdicts.find_writing(store(check).load(), ink) == verdicts.find_writing(check, ink)
+}
+
 pub table BadBatch | message: LogLine {
   not_a_batch      | "it isn't a file of stored statistics"
   wrong_length     | "its header disagrees with its length"

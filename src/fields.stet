@@ -6,9 +6,43 @@ part of findings
 pub fn JudgedCheck.field_findings(self, layout: Layout, writing: [Bool]) -> List<Finding> {
   require writing.size == @grid.tile_count()
 
+  claim never panics
+  claim terminates
+  claim every finding in result { finding.is_about_fields() }
+
+  // The threshold for skew has no say.
+  claim result
+    == if @is_too_dark() { [] } else { judge_layout(layout, @without_skew().paper_tiles(writing)) }
+
+  claim result.is_empty() == (@is_too_dark() or @is_readable(layout, writing))
+
   standard = @without_skew()
   if standard.darkness() is not none { return [] }
   judge_layout(layout, standard.paper_tiles(writing))
+}
+
+pub spec fn Finding.is_about_fields(self) -> Bool {
+  @flaw is :obscured(_) | :blank(_) | :upside_down
+}
+
+pub spec fn about_fields(findings: [Finding]) -> [Finding] {
+  findings.filter(finding => finding.is_about_fields())
+}
+
+pub spec fn JudgedCheck.is_too_dark(self) -> Bool { @without_skew().darkness() is not none }
+
+pub spec fn JudgedCheck.is_readable(self, layout: Layout, writing: [Bool]) -> Bool {
+  require writing.size == @grid.tile_count()
+
+  every field in layout.fields { can_read(field, @without_skew().paper_tiles(writing)) }
+}
+
+// Whether the field has a tile, none that's covered, and its share that have writing.
+spec fn can_read(field: Field, tiles: [PaperTile]) -> Bool {
+  inside = tiles.filter(tile => tile.is_in(field))
+  inside.size > 0
+    and (every tile in inside { not tile.is_covered })
+    and 100 * inside.count(tile => tile.has_writing) >= field.least * inside.size
 }
 
 // A tile whose middle is on the paper. `across` and `down` say where. They're rounded down, which
@@ -17,6 +51,9 @@ data PaperTile { place: Place, across: Percent, down: Percent, is_covered: Bool,
 
 fn JudgedCheck.paper_tiles(self, writing: [Bool]) -> List<PaperTile> {
   require writing.size == @grid.tile_count()
+
+  claim never panics
+  claim terminates
 
   paper = @field_outline()
   @tiles_where(_ => true).filter_map(place => {
@@ -43,6 +80,9 @@ fn PaperTile.is_in(self, field: Field) -> Bool {
 }
 
 fn judge_layout(layout: Layout, tiles: [PaperTile]) -> List<Finding> {
+  claim result.is_empty() == every field in layout.fields { can_read(field, tiles) }
+  claim every finding in result { finding.is_about_fields() }
+
   found = layout.fields.filter_map(field => judge_field(field, tiles))
   if not found.any(finding => finding.flaw is :blank(_)) { return found }
   turned = layout.fields.map(field => field.half_turned())
@@ -52,6 +92,8 @@ fn judge_layout(layout: Layout, tiles: [PaperTile]) -> List<Finding> {
 }
 
 fn judge_field(field: Field, tiles: [PaperTile]) -> Finding? {
+  claim (result is none) == can_read(field, tiles)
+
   inside = tiles.filter(tile => tile.is_in(field))
   covered = inside.filter(tile => tile.is_covered)
   if not covered.is_empty() {

@@ -40,6 +40,8 @@ pub fn JudgedCheck.findings(self) -> List<Finding> {
   claim terminates
   claim tears_in(result)
     == if @without_skew().darkness() is none { @without_skew().tears() } else { [] }
+  claim every finding in result { not finding.is_about_fields() }
+  claim if @is_too_dark() { not result.is_empty() }
 
   var findings = List<Finding>()
   standard = @without_skew()
@@ -73,7 +75,7 @@ pub spec fn tears_in(findings: [Finding]) -> [Finding] {
 
 // The same check as the default threshold for skew would have judged it. What's worked out from
 // this can't depend on the threshold that was given.
-fn JudgedCheck.without_skew(self) -> JudgedCheck {
+pub fn JudgedCheck.without_skew(self) -> JudgedCheck {
   JudgedCheck {
     grid: @grid,
     thresholds: Thresholds { ..@thresholds, skew: verdicts.defaults.skew },

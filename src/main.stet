@@ -67,6 +67,24 @@ spec fn is_chosen(threshold: Half, given: Amount?, other: Half) -> Bool {
 
 // Reads any layout that was given, and keeps whatever wasn't given.
 fn Judging.criteria(self, others: Criteria) -> Criteria {
+  claim if succeeds { result.thresholds == @thresholds(others.thresholds) }
+  claim if @layout is none and @ink is none {
+    succeeds and result.field_rules == others.field_rules
+  }
+
+  claim before read_layout(file) { @layout == file }
+  claim before choose_field_rules(layout, ink, kept) {
+    identical(ink, @ink)
+      and kept == others.field_rules
+      and if @layout is none {
+        layout is none
+      } else {
+        any read_layout(_) returned found { layout == found }
+      }
+  }
+
+  claim if succeeds { choose_field_rules returned result.field_rules }
+
   layout = @layout.map(file => read_layout(file))
   Criteria {
     thresholds: @thresholds(others.thresholds),
@@ -75,6 +93,14 @@ fn Judging.criteria(self, others: Criteria) -> Criteria {
 }
 
 fn choose_field_rules(layout: Layout?, ink: Amount?, others: FieldRules?) -> FieldRules? {
+  spec has_layout = layout is not none or others is not none
+  claim fails == (ink is not none and not has_layout)
+  claim if succeeds { (result is not none) == has_layout }
+  claim if succeeds and result is some(rules) {
+    rules.layout == (layout else others?.layout)
+      and is_chosen(rules.ink, ink, others?.ink else verdicts.default_ink)
+  }
+
   chosen = layout else others?.layout else {
     if ink is not none { fail InkWithoutLayout {} }
     return none
@@ -91,6 +117,12 @@ InkWithoutLayout is Shown {
 }
 
 fn read_layout(file: cli.File) -> Layout {
+  claim if succeeds {
+    any io.read(path, _) returned contents {
+      path == file.path() and layouts.parse(contents) returns layout and layout == result
+    }
+  }
+
   contents = io.read(file.path())
   layouts.parse(contents) catch problem { fail Refusal { name: file.text(), reason: "{problem}" } }
 }
@@ -137,20 +169,15 @@ fn read_pixels(file: io.File, header: scans.Header) -> Scan {
   Scan { width: header.width, height: header.height, pixels }
 }
 
+fn judge_check(check: MeasuredCheck, thresholds: Thresholds) -> JudgedCheck {
+  JudgedCheck { grid: check.grid, thresholds, verdicts: verdicts.judge_all(check, thresholds) }
+}
+
 fn examine(check: MeasuredCheck, criteria: Criteria) -> Outcome {
-  thresholds = criteria.thresholds
-  judged = JudgedCheck {
-    grid: check.grid,
-    thresholds,
-    verdicts: verdicts.judge_all(check, thresholds),
-  }
-
-  var found = judged.findings()
-  if criteria.field_rules is some(rules) {
-    found.append(judged.field_findings(rules.layout, verdicts.find_writing(check, rules.ink)))
-  }
-
-  :examined(found)
+  judged = judge_check(check, criteria.thresholds)
+  rules = criteria.field_rules else return :examined(judged.findings())
+  writing = verdicts.find_writing(check, rules.ink)
+  :examined(judged.findings() + judged.field_findings(rules.layout, writing))
 }
 
 // Judges a file by its unrounded statistics. Also returns what to store, unless that isn't
@@ -422,6 +449,7 @@ pub proof fn a_review_finds_what_a_scan_would(
     == examine(check, criteria)
 
   batches.storing_keeps_every_verdict(check, criteria.thresholds)
+  if criteria.field_rules is some(rules) { batches.storing_keeps_all_writing(check, rules.ink) }
 }
 
 // So raising `--skew` never lets a torn check pass.
@@ -431,6 +459,47 @@ pub proof fn skew_has_no_say_in_tears(check: MeasuredCheck, first: Criteria, sec
   claim examine(check, first) is :examined(found)
     and examine(check, second) is :examined(others)
     and findings.tears_in(found) == findings.tears_in(others)
+
+  skew_only_changes_edges(check, first.thresholds, second.thresholds)
+}
+
+pub proof fn a_layout_only_adds_findings(
+  check: MeasuredCheck,
+  thresholds: Thresholds,
+  rules: FieldRules,
+) {
+  claim examine(check, Criteria { thresholds, field_rules: none }) is :examined(older)
+    and examine(check, Criteria { thresholds, field_rules: rules }) is :examined(found)
+    and found == older + findings.about_fields(found)
+}
+
+pub proof fn skew_has_no_say_in_fields(check: MeasuredCheck, first: Criteria, second: Criteria) {
+  require Thresholds { ..first.thresholds, skew: second.thresholds.skew } == second.thresholds
+  require first.field_rules == second.field_rules
+
+  claim examine(check, first) is :examined(found)
+    and examine(check, second) is :examined(others)
+    and findings.about_fields(found) == findings.about_fields(others)
+
+  skew_only_changes_edges(check, first.thresholds, second.thresholds)
+}
+
+proof fn skew_only_changes_edges(check: MeasuredCheck, first: Thresholds, second: Thresholds) {
+  require Thresholds { ..first, skew: second.skew } == second
+
+  claim judge_check(check, first).without_skew() == judge_check(check, second).without_skew()
+}
+
+// Neither being too dark nor seeming upside down lets a blank or obscured field through.
+pub proof fn a_usable_check_has_readable_fields(
+  check: MeasuredCheck,
+  thresholds: Thresholds,
+  rules: FieldRules,
+) {
+  claim if report.is_usable(examine(check, Criteria { thresholds, field_rules: rules })) {
+    judge_check(check, thresholds)
+      .is_readable(rules.layout, verdicts.find_writing(check, rules.ink))
+  }
 }
 
 // Returns the exit code.
