@@ -29,13 +29,12 @@ None.
 - A check is straight if its paper lies along a third of two of the scan's sides, or is turned less than 0.2 degrees. Its corners are then the scan's. A turned check's corners and length are those of the smallest rectangle around its paper.
 - A turned check's tear also has to be 20 pixels deep, which only matters if it's under 500 pixels long. Its corners aren't judged if the scan is 64 pixels or less either way.
 - A tear's tiles are the backdrop tiles whose row and column, counted from that corner of the scan, add up to at most twice the number of tiles that the backdrop reaches along the scan's diagonal. That holds in a turned check too.
-- A tile has writing if its spread isn't below `--ink` and it has no direction. `--flat` has no say in that.
-- A tile is in a field if the middle of its pixels is. The left and top sides count as inside, and the other two don't. That holds with the layout turned half round too.
-- A field is obscured if one of its tiles is both dark and flat. Otherwise it's blank if under LEAST percent of its tiles have writing, or it has no tile.
-- A check is upside down if a field is blank, and none would be blank or obscured with the layout turned half round. That replaces all of the fields' findings. An obscured field alone never makes a check upside down.
-- The fields' findings follow the others, in the layout's order. Fields aren't judged in a check that's too dark.
-- A straight check's fields are measured on the whole scan, and a turned one's on the rectangle around its paper. For this, a check also counts as straight if there's no backdrop at any corner of its scan, or the scan is 64 pixels or less either way.
-- A line of a layout may have spaces or tabs before and after its parts, and is blank if it has nothing else. A comment's `#` has to be the line's first byte. A number is only digits.
+- `--flat` has no say in whether a tile has writing, so a faint line isn't writing however low `--ink` is.
+- A field's left and top sides count as inside it, and the other two don't. With the layout turned half round, those are still the sides nearest the top left.
+- An obscured field doesn't count as blank, so it alone never makes a check upside down.
+- The fields' findings follow the others, in the layout's order. `upside down` lists each tile once.
+- A turned check's fields are measured on the rectangle around its paper. They're measured on the whole scan, as a straight check's are, if there's no backdrop at any of the scan's corners, or it's 64 pixels or less either way.
+- A line of a layout may end in CR LF. It may have spaces or tabs before and after its parts, and is blank if it has nothing else. A comment's `#` has to be the line's first byte. A number is only digits.
 - A layout's lines are counted from 1, including those that are skipped. A name's second use is the bad line, and so is a 33rd field.
 - A bad or unreadable layout, or `--ink` with no layout, is refused before any scan is read.
 - A rejected file doesn't stop the others from being examined. It's stored with the batch, and a review reports it again.
