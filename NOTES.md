@@ -1,7 +1,8 @@
 # Notes
 
 ## Open questions
-None.
+- Should `--rescan` replace a scan? Its FILE is to be replaced without asking, but rule 6 says that no scan is overwritten, and `--rescan *.scan` is an easy slip. For now a scan is refused, and any other file is replaced.
+- Does `scan --save` "fail to save its batch" when one of its files can't be read? It saves nothing then, but it does print its report, and rule 11 says that the list agrees with the report. For now the list is written.
 
 ## Rules that must always hold
 1. A review of the stored statistics gives every tile the verdict that its unrounded statistics get, and so finds exactly what a scan with the same thresholds and layout finds.
@@ -9,11 +10,13 @@ None.
 3. A file whose header disagrees with its length is rejected before any tile is read.
 4. The running sums give each tile the statistics that it gets when it's computed by itself.
 5. A batch never passes while it has a check with a finding, or a file that was rejected.
-6. The tool never overwrites a scan, unless another program is writing that scan to the very name that `--save` gives, at the time.
+6. The tool never overwrites a scan, unless another program is writing that scan to the very name that `--save` or `--rescan` gives, at the time.
 7. Raising `--skew` never lets a torn check pass, and never changes which corners are reported. This stops at a tear that's hidden, as one may be by a light streak that crosses it away from the scan's edge. A turned check with such a tear can pass once `--skew` allows its turn.
 8. Turning a whole check never makes it torn, unless it's under 200 pixels long.
 9. A layout only adds findings. The four older kinds, and their tiles, are the same with it as without.
 10. A check with a blank or obscured field never passes, and `--skew` never changes the fields' findings.
+11. The list that `--rescan` writes names exactly the files that the report doesn't call usable.
+12. That list is never left half written.
 
 ## Other rules
 - Statistics are stored rounded down, since the nearest 16-bit float could cross a threshold. A statistic that equals a threshold isn't below it.
@@ -38,9 +41,11 @@ None.
 - A layout's lines are counted from 1, including those that are skipped. A name's second use is the bad line, and so is a 33rd field.
 - A bad or unreadable layout, or `--ink` with no layout, is refused before any scan is read.
 - A rejected file doesn't stop the others from being examined. It's stored with the batch, and a review reports it again.
-- If a file can't be read at all, the report is printed but nothing is saved.
+- If a file can't be read at all, the report is printed and any list is written, but no batch is saved.
 - If the batch can't be saved, the command fails and prints no report.
 - Scans have to be ordinary files, and not pipes.
 - `--save` only replaces an earlier batch or an empty file, and `sample` replaces nothing. The name is checked before the scans are read, and again as the batch is saved.
+- To `--rescan`, a scan is any file that starts with `CKS1`, even a damaged one. The exception is plain lines of text whose header disagrees with their length, since a list's first name may start that way.
+- `--rescan` knows the command's batch and layout by any spelling or link, even if the batch is still to be made. Its name is checked before the scans are read, and again as the list is written.
 - A review uses the thresholds and the layout of the batch's scan, apart from any that it's given. A batch with no layout has the default `--ink`.
 - `tiles` takes a check's name as it was given to `scan`.
