@@ -73,6 +73,24 @@ pub fn describe(name: Str, outcome: Outcome, is_brief: Bool) -> Text {
   lines.map(line => printf.replace_control_chars(line)).join("\n")
 }
 
+// Returns a line for each file that isn't usable, with its name as the report shows it.
+pub fn rescan_list(outcomes: [(Text, Outcome)]) -> Text {
+  var list = ""
+  for (name, outcome) in outcomes {
+    if outcome is :examined(found) and found.is_empty() { continue }
+    list.add("{printf.replace_control_chars(name)}\n")
+  }
+
+  list
+}
+
+// Whether `rescan_list` could have written this, allowing for an editor that ends lines in CR LF.
+pub fn is_rescan_list(contents: [u8]) -> Bool {
+  text = contents.utf8() else return false
+  (text.is_empty() or text.ends_with("\n"))
+    and text.lines().all(line => printf.replace_control_chars(line) == line)
+}
+
 fn title(flaw: Flaw) -> Text {
   match flaw {
     :too_dark => "too dark"

@@ -33,3 +33,36 @@ test "a rejected file outranks a finding, in either order" {
   expect Tally.of([flawed, usable, rejected, usable, flawed, usable]).summary()
     == "3 usable, 2 unusable, 1 rejected"
 }
+
+test "the list has the unusable and rejected files, in order and as often as they're given" {
+  usable: (Text, Outcome) = ("a", :examined([]))
+  flawed: (Text, Outcome) = ("c", :examined([Finding { flaw: :too_dark, tiles: [] }]))
+  rejected: (Text, Outcome) = ("b", :rejected("bad"))
+  expect rescan_list([flawed, usable, rejected, flawed]) == "c\nb\nc\n"
+  expect rescan_list([usable, usable]) == "" and rescan_list([]) == ""
+}
+
+test "a file's name can't add a line to the list" {
+  expect rescan_list([("a\nb\t é", :rejected("bad"))]) == "a\u{FFFD}b\u{FFFD} é\n"
+}
+
+test "the list has the names that the report doesn't call usable" (
+  outcomes: List<(Text, Outcome)>,
+) {
+  var expected = ""
+  for (name, outcome) in outcomes {
+    shown = describe(name, :examined([]), is_brief: true).trim_suffix(": usable") + ""
+    verdict = describe(name, outcome, is_brief: true).strip_prefix("{shown}: ")
+    expect verdict is not none
+    if verdict != "usable" { expected.add("{shown}\n") }
+  }
+
+  expect rescan_list(outcomes) == expected
+  expect is_rescan_list(expected)
+}
+
+test "a list is whole lines of plain text" {
+  expect is_rescan_list(each("", "a\n", "CKS1\né b\n", "a\r\nb\r\n"))
+  expect not is_rescan_list(each("a", "a\nb", "a\u{0}\n", "a\rb\n"))
+  expect not is_rescan_list([255, '\n'])
+}
