@@ -12,8 +12,9 @@ import ./scans { Scan }
 import ./statistics { MeasuredCheck }
 import ./verdicts { Criteria, FieldRules, Thresholds }
 
-// The only way to replace a file is straight after `check_replaceable` has passed it.
-claim never uses files except [files.read, io.save_new, save_batch]
+// The only way to replace a file is straight after `check_replaceable` or `check_not_a_scan` has
+// passed it.
+claim never uses files except [files.read, io.save_new, save_batch, save_list]
 
 // Finds check scans that are too dark, streaked, skewed or torn, or whose fields can't be read.
 type Command =
@@ -36,6 +37,7 @@ data Judging {
   layout: cli.File?,     // judge the fields that this file lists
   ink: Amount?,          // a field's tile with a spread below this has no writing (15)
   brief: Bool,           // leave out the tiles behind each finding
+  rescan: cli.File?,     // list the files that aren't usable in this file
 }
 
 Command is cli.Cli
@@ -318,10 +320,11 @@ fn scan_batch(files: [cli.File], save: cli.File?, judging: Judging) -> u8 {
   }
 
   if save is some(target) { check_replaceable(target) }
+  if judging.rescan is some(list) { check_not_a_scan(list) }
   criteria = judging.criteria(verdicts.default_criteria)
   (outcomes, entries) = scan_files(files, criteria, save is not none)
 
-  // This comes before the report, which ends the program if its reader has gone.
+  // Files are written before the report, which ends the program if its reader has gone.
   if save is some(target) {
     // A mistyped name or a failing disk mustn't cost the clerk an earlier batch.
     if entries.size == files.size {
@@ -333,6 +336,7 @@ fn scan_batch(files: [cli.File], save: cli.File?, judging: Judging) -> u8 {
     }
   }
 
+  if judging.rescan is some(list) { save_list(list, report.rescan_list(outcomes)) }
   print_report(outcomes, criteria, judging.brief)
 }
 
@@ -385,6 +389,33 @@ fn is_empty_or_batch(file: io.File) -> Bool {
     or (file.read_exact(0, batches.magic.size) is some(start) and start.starts_with(batches.magic))
 }
 
+// As with a batch, a scan may have taken the name meanwhile.
+fn save_list(target: cli.File, contents: [u8]) {
+  if not io.exists(target.path()) and save_if_free(target.path(), contents) { return }
+  check_not_a_scan(target)
+  io.save(target.path(), contents)
+}
+
+// A list may replace anything but a scan, so a slip like `--rescan *.scan` loses nothing.
+fn check_not_a_scan(target: cli.File) {
+  existing = io.stat(target.path()) else return
+  if existing.kind is :file and is_scan(io.open(target.path())) {
+    fail Refusal { name: target.text(), reason: "it's a scan, so it won't be replaced" }
+  }
+}
+
+// A damaged scan counts. An earlier list doesn't, though its first name may start as a scan does.
+fn is_scan(file: io.File) -> Bool {
+  start = file.read_exact(0, scans.magic.size) else return false
+  if not start.starts_with(scans.magic) { return false }
+  contents = file.read_all()
+  _ = scans.parse_header(contents, contents.size) catch _ {
+    return not report.is_rescan_list(contents)
+  }
+
+  true
+}
+
 fn read_batch(file: cli.File) -> Batch {
   claim if succeeds {
     any io.read(path, _) returned saved {
@@ -417,7 +448,9 @@ fn review_batch(batch: Batch, judging: Judging) -> u8 {
   }
 
   criteria = judging.criteria(batch.criteria())
-  print_report(review_entries(batch.entries, criteria), criteria, judging.brief)
+  outcomes = review_entries(batch.entries, criteria)
+  if judging.rescan is some(list) { save_list(list, report.rescan_list(outcomes)) }
+  print_report(outcomes, criteria, judging.brief)
 }
 
 fn review_entries(entries: [Entry], criteria: Criteria) -> List<(Text, Outcome)> {

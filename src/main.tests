@@ -598,3 +598,169 @@ test "a batch from before layouts can be reviewed, with one or without" with sce
     expect run_command("review old --ink 20") is CommandResult { exit_code: 2, stdout: "", .. }
   })
 }
+
+fn gray_scan(gray: u8) -> List<u8> {
+  Scan { width: 32, height: 16, pixels: List.filled(512, gray) }.encode()
+}
+
+// monday.stats has good.scan, and again.txt has an earlier list.
+fn with_earlier_list(scene: fn()) {
+  with_tool(() => {
+    write_file("good.scan", gray_scan('x'))
+    write_file("dark.scan", gray_scan('#'))
+    write_file("junk.scan", "not a scan\n")
+    write_file("signed.layout", "signature 0 0 100 100 5\n")
+    write_file("again.txt", "yesterday.scan\n")
+    expect run_command("scan good.scan --save monday.stats").exit_code == 0
+    scene()
+  })
+}
+
+test "the unusable and rejected files are listed, to be scanned again" with scenarios {
+  list = each("new.txt", "again.txt")
+  with_earlier_list(() => {
+    stdout = """
+      {default_heading}
+      dark.scan: unusable
+        too dark (2 tiles)
+          row 0: columns 0-1
+      good.scan: usable
+      junk.scan: rejected: it doesn't start with a scan's header
+      1 usable, 1 unusable, 1 rejected
+
+      """
+    expect run_command("scan dark.scan good.scan junk.scan --rescan {list}")
+      == CommandResult { exit_code: 2, stdout }
+
+    as_a_scan = """
+      {default_heading}
+      {list}: rejected: it doesn't start with a scan's header
+      0 usable, 0 unusable, 1 rejected
+
+      """
+    expect run_command("scan {list}") == CommandResult { exit_code: 2, stdout: as_a_scan }
+    expect read_file(list) == "dark.scan\njunk.scan\n"
+  })
+}
+
+test "a list may be empty, and a review only writes one if it's asked to" with scenarios {
+  with_earlier_list(() => {
+    passed = CommandResult {
+      stdout: "{default_heading}\ngood.scan: usable\n1 usable, 0 unusable, 0 rejected\n",
+    }
+
+    expect run_command("scan good.scan --save monday.stats --rescan again.txt") == passed
+    expect read_file("again.txt") == ""
+
+    stdout = """
+      thresholds: dark 130, backdrop 60, flat 10, skew 2
+      good.scan: unusable
+        too dark (2 tiles)
+      0 usable, 1 unusable, 0 rejected
+
+      """
+    expect run_command("review monday.stats --dark 130 --rescan again.txt --brief")
+      == CommandResult { exit_code: 1, stdout }
+    expect read_file("again.txt") == "good.scan\n"
+    expect run_command("review monday.stats") == passed
+    expect read_file("again.txt") == "good.scan\n"
+  })
+}
+
+test "a file that can't be read is listed, even if that stops the save" with scenarios {
+  (save, stderr) = each(
+    ("", ""),
+    (" --save monday.stats", "checkscan: nothing was saved, since a file couldn't be read\n"),
+  )
+  with_earlier_list(() => {
+    stdout = """
+      {default_heading}, ink 15
+      fields: signature
+      missing.scan: rejected: no such file or folder
+      good.scan: unusable
+        signature is blank (2 tiles)
+      0 usable, 1 unusable, 1 rejected
+
+      """
+    options = "--layout signed.layout --rescan again.txt --brief{save}"
+    expect run_command("scan missing.scan good.scan {options}")
+      == CommandResult { exit_code: 2, stdout, stderr }
+    expect read_file("again.txt") == "missing.scan\ngood.scan\n"
+  })
+}
+
+test "if the list can't be written, the command says why and prints no report" with scenarios {
+  command = each("scan dark.scan", "review monday.stats")
+  with_earlier_list(() => {
+    stderr = "checkscan: \"nowhere/again.txt\": no such file or folder\n"
+    expect run_command("{command} --rescan nowhere/again.txt")
+      == CommandResult { exit_code: 2, stderr }
+  })
+}
+
+test "a command that's refused, or can't save its batch, leaves the list alone" with scenarios {
+  command = each(
+    "scan dark.scan --save nowhere/batch",
+    "scan dark.scan --save good.scan",
+    "scan dark.scan --layout junk.scan",
+    "scan dark.scan --dark 256",
+    "review monday.stats --ink 15",
+    "review junk.scan",
+  )
+  with_earlier_list(() => {
+    expect run_command("{command} --rescan {each("again.txt", "new.txt")}")
+      is CommandResult { exit_code: 2, stdout: "", .. }
+    expect read_file("again.txt") == "yesterday.scan\n" and read_file("new.txt") is none
+  })
+}
+
+test "a list never replaces a scan, even a damaged one" with scenarios {
+  contents =
+    each(gray_scan('x'), gray_scan('\n')[..100] + [], gray_scan('x') + ['\n'], concat(["CKS1"]))
+  command = each("scan dark.scan --save new", "scan kept", "review monday.stats")
+  with_earlier_list(() => {
+    write_file("kept", contents)
+    stderr = "checkscan: \"kept\": it's a scan, so it won't be replaced\n"
+    expect run_command("{command} --rescan kept") == CommandResult { exit_code: 2, stderr }
+    expect read_file_bytes("kept") == contents and read_file_bytes("new") is none
+  })
+}
+
+test "a list replaces any other file" with scenarios {
+  with_earlier_list(() => {
+    list = each("junk.scan", "monday.stats", "signed.layout")
+    expect run_command("scan junk.scan --rescan {list}") == run_command("scan junk.scan")
+    expect read_file(list) == "junk.scan\n"
+  })
+}
+
+test "a list whose first name starts as a scan does is still replaced" with scenarios {
+  name = each("CKS1", "CKS1-0001.scan")
+  with_earlier_list(() => {
+    write_file(name, gray_scan('#'))
+    expect run_command("scan {name} --rescan again.txt").exit_code == 1
+    expect read_file("again.txt") == "{name}\n"
+    expect run_command("scan good.scan --rescan again.txt").exit_code == 0
+    expect read_file("again.txt") == ""
+  })
+}
+
+test "whatever fails, the list is the old one or the new one" with scenarios {
+  command = each("scan dark.scan junk.scan", "review monday.stats --dark 130")
+  list = each("again.txt", "new.txt")
+  with_earlier_list(() => check_all_or_nothing("{command} --rescan {list}"))
+}
+
+test "two commands can write the same list at once" with scenarios {
+  list = each("again.txt", "new.txt")
+  with_earlier_list(() => {
+    check_concurrent(
+      "scan dark.scan --rescan {list}",
+      "review monday.stats --dark 130 --rescan {list}",
+    )
+  })
+}
+
+test "a scan that takes the list's name meanwhile isn't replaced" with scenarios {
+  with_earlier_list(() => check_concurrent("scan dark.scan --rescan late", "sample late --dpi 5"))
+}

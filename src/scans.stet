@@ -7,7 +7,7 @@
 
 must not panic
 
-const magic = "CKS1"
+pub const magic = "CKS1"
 pub const header_size = 8
 
 pub type Side = Int where 1 <= it <= 65_535
