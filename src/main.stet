@@ -1,5 +1,6 @@
 import cli
 import cores
+import file_details
 import io
 import parallel
 import ./batches { Batch, Entry }
@@ -320,7 +321,11 @@ fn scan_batch(files: [cli.File], save: cli.File?, judging: Judging) -> u8 {
   }
 
   if save is some(target) { check_replaceable(target) }
-  if judging.rescan is some(list) { check_not_a_scan(list) }
+  if judging.rescan is some(list) {
+    check_not_in_use(list, save, judging.layout)
+    check_not_a_scan(list)
+  }
+
   criteria = judging.criteria(verdicts.default_criteria)
   (outcomes, entries) = scan_files(files, criteria, save is not none)
 
@@ -336,7 +341,7 @@ fn scan_batch(files: [cli.File], save: cli.File?, judging: Judging) -> u8 {
     }
   }
 
-  if judging.rescan is some(list) { save_list(list, report.rescan_list(outcomes)) }
+  write_list(outcomes, save, judging)
   print_report(outcomes, criteria, judging.brief)
 }
 
@@ -389,6 +394,34 @@ fn is_empty_or_batch(file: io.File) -> Bool {
     or (file.read_exact(0, batches.magic.size) is some(start) and start.starts_with(batches.magic))
 }
 
+// Writes the list that `--rescan` asks for, if it does. `batch` is the one that's saved or
+// reviewed.
+fn write_list(outcomes: [(Text, Outcome)], batch: cli.File?, judging: Judging) {
+  target = judging.rescan else return
+  check_not_in_use(target, batch, judging.layout)
+  save_list(target, report.rescan_list(outcomes))
+}
+
+fn check_not_in_use(target: cli.File, batch: cli.File?, layout: cli.File?) {
+  if batch is some(file) and is_same_place(target.path(), file.path()) {
+    fail Refusal { name: target.text(), reason: "it's the batch, so it can't be the list too" }
+  }
+
+  if layout is some(file) and is_same_place(target.path(), file.path()) {
+    fail Refusal { name: target.text(), reason: "it's the layout, so it can't be the list too" }
+  }
+}
+
+// A new batch isn't there yet, so names that lead nowhere are compared by where a save would go.
+fn is_same_place(first: Path, second: Path) -> Bool {
+  if io.stat(first) is not none or io.stat(second) is not none {
+    return io.is_same_file(first, second)
+  }
+
+  (one, other) = (file_details.resolve_link(first), file_details.resolve_link(second))
+  io.is_within(one, other) and io.is_within(other, one)
+}
+
 // As with a batch, a scan may have taken the name meanwhile.
 fn save_list(target: cli.File, contents: [u8]) {
   if not io.exists(target.path()) and save_if_free(target.path(), contents) { return }
@@ -433,7 +466,7 @@ fn read_batch(file: cli.File) -> Batch {
   }
 }
 
-fn review_batch(batch: Batch, judging: Judging) -> u8 {
+fn review_batch(file: cli.File, batch: Batch, judging: Judging) -> u8 {
   claim before print_report(outcomes, used, is_brief) {
     (any Judging.criteria(options, others) returned chosen {
       identical(options, judging) and others == batch.criteria() and chosen == used
@@ -449,7 +482,7 @@ fn review_batch(batch: Batch, judging: Judging) -> u8 {
 
   criteria = judging.criteria(batch.criteria())
   outcomes = review_entries(batch.entries, criteria)
-  if judging.rescan is some(list) { save_list(list, report.rescan_list(outcomes)) }
+  write_list(outcomes, file, judging)
   print_report(outcomes, criteria, judging.brief)
 }
 
@@ -576,15 +609,15 @@ fn run(command: Command) -> u8 {
 
   claim if succeeds and command is :review(file, judging) {
     any read_batch(given) returned batch {
-      given == file and any review_batch(reviewed, options) returned code {
-        reviewed == batch and identical(options, judging) and code == result
+      given == file and any review_batch(named, reviewed, options) returned code {
+        named == file and reviewed == batch and identical(options, judging) and code == result
       }
     }
   }
 
   match command {
     :scan(files, saving, judging) => scan_batch(files, saving.save, judging)
-    :review(file, judging) => review_batch(read_batch(file), judging)
+    :review(file, judging) => review_batch(file, read_batch(file), judging)
     :tiles(file, name) => {
       print_tiles(read_batch(file), name)
       0

@@ -764,3 +764,22 @@ test "two commands can write the same list at once" with scenarios {
 test "a scan that takes the list's name meanwhile isn't replaced" with scenarios {
   with_earlier_list(() => check_concurrent("scan dark.scan --rescan late", "sample late --dpi 5"))
 }
+
+test "the list can't be the command's batch or layout, and nothing is written" with scenarios {
+  (command, name, role) = each(
+    ("review monday.stats", "monday.stats", "batch"),
+    ("scan dark.scan --save monday.stats", "monday.stats", "batch"),
+    ("scan missing.scan --save monday.stats", "monday.stats", "batch"),
+    ("scan dark.scan --save new", "new", "batch"),
+    ("scan dark.scan --save new --layout signed.layout", "signed.layout", "layout"),
+    ("review monday.stats --layout signed.layout", "signed.layout", "layout"),
+  )
+  list = each("{name}", "./{name}")
+  with_earlier_list(() => {
+    files = ["monday.stats", "new", "signed.layout"]
+    earlier = files.map(file => read_file_bytes(file))
+    stderr = "checkscan: \"{list}\": it's the {role}, so it can't be the list too\n"
+    expect run_command("{command} --rescan {list}") == CommandResult { exit_code: 2, stderr }
+    expect files.map(file => read_file_bytes(file)) == earlier
+  })
+}
