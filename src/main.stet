@@ -16,6 +16,7 @@ import ./verdicts { Criteria, FieldRules, Thresholds }
 // The only way to replace a file is straight after `check_replaceable` or `check_not_a_scan` has
 // passed it.
 claim never uses files except [files.read, io.save_new, save_batch, save_list]
+claim never uses save_list except [write_list]
 
 // Finds check scans that are too dark, streaked, skewed or torn, or whose fields can't be read.
 type Command =
@@ -320,6 +321,28 @@ fn scan_batch(files: [cli.File], save: cli.File?, judging: Judging) -> u8 {
     }
   }
 
+  // The list is of the report's outcomes. It's written before the report, and never once the batch
+  // has failed to save.
+  claim before print_report(outcomes, _, _) {
+    any write_list(listed, batch, options) returned _ {
+      listed == outcomes and batch == save and identical(options, judging)
+    }
+  }
+
+  claim write_list.calls.size <= 1
+  claim before write_list(_, _, _) {
+    Judging.criteria returned _ and (save_batch never called or save_batch returned _)
+  }
+
+  // A name that's refused for the list is refused before the batch is saved.
+  claim before save_batch(_, _) {
+    write_list never called
+      and if judging.rescan is some(list) {
+        check_not_in_use(list, save, judging.layout) returned _
+          and check_not_a_scan(list) returned _
+      }
+  }
+
   if save is some(target) { check_replaceable(target) }
   if judging.rescan is some(list) {
     check_not_in_use(list, save, judging.layout)
@@ -397,6 +420,14 @@ fn is_empty_or_batch(file: io.File) -> Bool {
 // Writes the list that `--rescan` asks for, if it does. `batch` is the one that's saved or
 // reviewed.
 fn write_list(outcomes: [(Text, Outcome)], batch: cli.File?, judging: Judging) {
+  claim if judging.rescan is none { succeeds }
+  claim if succeeds and judging.rescan is not none { save_list returned _ }
+  claim before save_list(file, contents) {
+    judging.rescan == file
+      and contents == report.rescan_list(outcomes).bytes
+      and check_not_in_use(file, batch, judging.layout) returned _
+  }
+
   target = judging.rescan else return
   check_not_in_use(target, batch, judging.layout)
   save_list(target, report.rescan_list(outcomes))
@@ -424,6 +455,13 @@ fn is_same_place(first: Path, second: Path) -> Bool {
 
 // As with a batch, a scan may have taken the name meanwhile.
 fn save_list(target: cli.File, contents: [u8]) {
+  // It only writes by the calls that save a whole file or none of it.
+  claim never uses files except [files.read, io.save_new, io.save]
+  claim before io.save_new(path, saved, _) { path == target.path() and saved == contents }
+  claim before io.save(path, saved, _) { path == target.path() and saved == contents }
+  claim before io.save(_, _, _) { last check_not_a_scan(target) returned _ }
+  claim if succeeds { io.save_new returned _ or io.save returned _ }
+
   if not io.exists(target.path()) and save_if_free(target.path(), contents) { return }
   check_not_a_scan(target)
   io.save(target.path(), contents)
@@ -431,6 +469,17 @@ fn save_list(target: cli.File, contents: [u8]) {
 
 // A list may replace anything but a scan, so a slip like `--rescan *.scan` loses nothing.
 fn check_not_a_scan(target: cli.File) {
+  // No ordinary file is passed if it's a well-formed scan, or starts as one and isn't a list.
+  claim never uses files except [files.read]
+  claim every contents: List<u8> {
+    if succeeds
+        and io.holds(target.path().display(), contents)
+        and contents.starts_with("CKS1")
+        and (scans.describes_file(contents, contents.size) or not report.is_rescan_list(contents)) {
+      any io.stat(path) returned found { path == target.path() and found?.kind != :file }
+    }
+  }
+
   existing = io.stat(target.path()) else return
   if existing.kind is :file and is_scan(io.open(target.path())) {
     fail Refusal { name: target.text(), reason: "it's a scan, so it won't be replaced" }
@@ -475,7 +524,17 @@ fn review_batch(file: cli.File, batch: Batch, judging: Judging) -> u8 {
       and outcomes == review_entries(batch.entries, used)
   }
 
-  claim fails == Judging.criteria failed _
+  // The list is of the report's outcomes, and is written before the report.
+  claim before print_report(outcomes, _, _) {
+    any write_list(listed, reviewed, options) returned _ {
+      listed == outcomes and reviewed == file and identical(options, judging)
+    }
+  }
+
+  claim write_list.calls.size <= 1
+  claim before write_list(_, _, _) { Judging.criteria returned _ }
+
+  claim fails == (Judging.criteria failed _ or write_list failed _)
   claim if succeeds {
     print_report.calls.size == 1 and print_report returned result
   }
@@ -597,8 +656,12 @@ fn print_tiles(batch: Batch, name: Str) {
 }
 
 fn run(command: Command) -> u8 {
-  // No other command replaces a file, and `scan` only replaces the one that `--save` names.
+  // No file is replaced but those that `--save` and `--rescan` name.
   claim before save_batch(file, _) { command is :scan(_, saving, _) and saving.save == file }
+  claim before save_list(file, _) {
+    (command is :scan(_, _, judging) and judging.rescan == file)
+      or (command is :review(_, options) and options.rescan == file)
+  }
 
   // Each command gets its own options, and decides the exit code.
   claim if succeeds and command is :scan(files, saving, judging) {

@@ -75,13 +75,26 @@ pub fn describe(name: Str, outcome: Outcome, is_brief: Bool) -> Text {
 
 // Returns a line for each file that isn't usable, with its name as the report shows it.
 pub fn rescan_list(outcomes: [(Text, Outcome)]) -> Text {
+  claim result.bytes == lines_to_rescan(outcomes)
+
+  // No name, however odd, adds a line or hides one.
+  claim result.bytes.count(byte => byte == '\n') == outcomes.count(named => not is_usable(named.1))
+
   var list = ""
-  for (name, outcome) in outcomes {
+  for index, (name, outcome) in outcomes {
+    invariant list.bytes == lines_to_rescan(outcomes[..index])
+
     if outcome is :examined(found) and found.is_empty() { continue }
     list.add("{printf.replace_control_chars(name)}\n")
   }
 
   list
+}
+
+spec fn lines_to_rescan(outcomes: [(Text, Outcome)]) -> [u8] {
+  outcomes
+    .filter(named => not is_usable(named.1))
+    .flat_map(named => printf.replace_control_chars(named.0).bytes + ['\n'])
 }
 
 // Whether `rescan_list` could have written this, allowing for an editor that ends lines in CR LF.
