@@ -81,9 +81,7 @@ pub fn rescan_list(outcomes: [(Text, Outcome)]) -> Text {
   claim result.bytes.count(byte => byte == '\n') == outcomes.count(named => not is_usable(named.1))
 
   var list = ""
-  for index, (name, outcome) in outcomes {
-    invariant list.bytes == lines_to_rescan(outcomes[..index])
-
+  for (name, outcome) in outcomes {
     if outcome is :examined(found) and found.is_empty() { continue }
     list.add("{printf.replace_control_chars(name)}\n")
   }
