@@ -14,6 +14,7 @@ for number in $(seq 10000); do
   esac
 done >> expected
 echo '8900 usable, 1000 unusable, 100 rejected' >> expected
+seq -f '%g.scan' 10000 | grep -E '(3|77)\.scan' > expected_list
 
 code=0
 "$PROGRAM" scan $(seq -f '%g.scan' 10000) --brief --save batch.stats > scanned || code=$?
@@ -24,3 +25,13 @@ code=0
 "$PROGRAM" review batch.stats --brief > reviewed || code=$?
 [ "$code" = 2 ]
 diff expected reviewed
+
+# The list leaves the report as it was.
+for command in "scan $(seq -f '%g.scan' 10000)" 'review batch.stats'; do
+  echo yesterday.scan > list
+  code=0
+  "$PROGRAM" $command --brief --rescan list > listed || code=$?
+  [ "$code" = 2 ]
+  diff expected listed
+  diff expected_list list
+done
