@@ -39,7 +39,7 @@ data Judging {
   layout: cli.File?,     // judge the fields that this file lists
   ink: Amount?,          // a field's tile with a spread below this has no writing (15)
   brief: Bool,           // leave out the tiles behind each finding
-  rescan: cli.File?,     // list the files that aren't usable in this file
+  rescan: cli.File?,     // write the unusable and rejected files' names to this file
 }
 
 Command is cli.Cli
