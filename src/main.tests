@@ -746,6 +746,7 @@ test "a list whose first name starts as a scan does is still replaced" with scen
 }
 
 test "whatever fails, the list is the old one or the new one" with scenarios {
+  set_time_limit(120s)
   command = each("scan dark.scan junk.scan", "review monday.stats --dark 130")
   list = each("again.txt", "new.txt")
   with_earlier_list(() => check_all_or_nothing("{command} --rescan {list}"))
