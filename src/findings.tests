@@ -574,3 +574,16 @@ test "every finding has tiles behind it, in any grid" (
 }
 
 type Symbol = Int where 0 <= it < 8
+
+test "a slightly turned sample whose last 22 mm are black is streaked" {
+  expect flaws_in(with_line(Sample { turn: 0.5 }.draw(), :right, 175, 10)) == [:streaked(:down)]
+}
+
+test "a straight business check whose code line is black is streaked" {
+  sample = Sample {}.draw()
+  scan = draw(:across, 700, 1700, (y, x) => {
+    if y >= 150 and x < 1200 { sample.pixels[(y - 150) * 1200 + x] } else { 225 }
+  })
+
+  expect flaws_in(with_line(scan, :bottom, 72, 10)) == [:streaked(:across)]
+}

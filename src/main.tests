@@ -784,3 +784,31 @@ test "the list can't be the command's batch or layout, and nothing is written" w
     expect files.map(file => read_file_bytes(file)) == earlier
   })
 }
+
+// Paper, with this many lines of backdrop below it.
+fn banded_scan(depth: Int) -> List<u8> {
+  pixels = List.filled(624 * 48, u8('x')) + List.filled(624 * depth, u8('#'))
+  Scan { width: 624, height: 48 + depth, pixels }.encode()
+}
+
+test "a black band along one side is a streak once it's 24 pixels deep" with scenarios {
+  with_tool(() => {
+    write_file("edge.scan", banded_scan(24))
+    write_file("narrow.scan", banded_scan(23))
+    write_file("again.txt", "old.scan\tdone\r\n")
+    stdout = """
+      {default_heading}
+      edge.scan: unusable
+        streaked across (78 tiles)
+          rows 3-4: columns 0-38
+      narrow.scan: usable
+      1 usable, 1 unusable, 0 rejected
+
+      """
+    streaked = CommandResult { exit_code: 1, stdout }
+    expect run_command("scan edge.scan narrow.scan --save monday.stats --rescan again.txt")
+      == streaked
+    expect read_file("again.txt") == "edge.scan\n"
+    expect run_command("review monday.stats") == streaked
+  })
+}
