@@ -42,6 +42,9 @@ pub fn JudgedCheck.findings(self) -> List<Finding> {
     == if @without_skew().darkness() is none { @without_skew().tears() } else { [] }
   claim every finding in result { not finding.is_about_fields() }
   claim if @is_too_dark() { not result.is_empty() }
+  claim every side: Side {
+    if @is_black_along(side) { not result.is_empty() }
+  }
 
   var findings = List<Finding>()
   standard = @without_skew()
@@ -71,6 +74,24 @@ pub fn JudgedCheck.findings(self) -> List<Finding> {
 
 pub spec fn tears_in(findings: [Finding]) -> [Finding] {
   findings.filter(finding => finding.flaw is :torn(_))
+}
+
+// Whether the scan has 24 lines of pixels along this side, and each tile that they touch is
+// backdrop.
+spec fn JudgedCheck.is_black_along(self, side: Side) -> Bool {
+  side.axis.pixels_in(@grid).1 >= 24 and every row in 0..@grid.rows() {
+    every column in 0..@grid.columns() {
+      tile = @grid.tile(column, row)
+      distance = match side {
+        :top => Int(tile.top)
+        :bottom => @grid.height - tile.bottom
+        :left => Int(tile.left)
+        :right => @grid.width - tile.right
+      }
+
+      distance >= 24 or @at(Place { row, column }).is_backdrop
+    }
+  }
 }
 
 // The same check as the default threshold for skew would have judged it. What's worked out from

@@ -587,3 +587,18 @@ test "a straight business check whose code line is black is streaked" {
 
   expect flaws_in(with_line(scan, :bottom, 72, 10)) == [:streaked(:across)]
 }
+
+type BandDepth = Int where 39 <= it <= 170
+
+test "a sample with a black band never passes, on any side, at any turn and any skew" (
+  tenths: TenthsOfTurn,
+  depth: BandDepth,
+) {
+  scan = Sample { turn: F64(tenths) / 10.0, dpi: 110 }.draw()
+  lenient = Thresholds { ..verdicts.defaults, skew: verdicts.snap_tilt(44.0) }
+  for side in Side.all {
+    flaws = flaws_in(with_line(scan, side, depth, 10), lenient)
+    is_dark_or_torn = flaws.any(flaw => flaw is :too_dark | :torn(_))
+    expect (side, is_dark_or_torn or flaws.has(:streaked(side.axis))) == (side, true)
+  }
+}
