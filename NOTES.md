@@ -17,6 +17,7 @@
 10. A check with a blank or obscured field never passes, and `--skew` never changes the fields' findings.
 11. The list that `--rescan` writes names exactly the files that the report doesn't call usable.
 12. That list is never left half written.
+13. A check with a black band along one side never passes. A band is the lines of tiles that are all backdrop, from that side up to the first that isn't, if together they're 24 pixels deep or more.
 
 ## Other rules
 - Statistics are stored rounded down, since the nearest 16-bit float could cross a threshold. A statistic that equals a threshold isn't below it.

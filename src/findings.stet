@@ -50,11 +50,20 @@ pub fn JudgedCheck.findings(self) -> List<Finding> {
   standard = @without_skew()
   darkness = standard.darkness()
   if darkness is some(finding) { findings.push(finding) }
-  var in_streaks = Set<Place>()
-  for axis in Axis.all {
-    invariant tears_in(findings) == []
 
-    tiles = @streak_tiles(axis)
+  // In a check that's too dark, paper can't be told from the backdrop.
+  tears = if darkness is none { standard.tears() } else { [] }
+  counts_bands = darkness is none and tears.is_empty()
+  var in_streaks = Set<Place>()
+  for index, axis in Axis.all {
+    invariant tears_in(findings) == []
+    invariant every side: Side {
+      if counts_bands and Int(side.axis) < index and @is_black_along(side) {
+        not findings.is_empty()
+      }
+    }
+
+    tiles = @streak_tiles(axis, counts_bands)
     in_streaks.extend(tiles)
     if not tiles.is_empty() { findings.push(Finding { flaw: :streaked(axis), tiles }) }
   }
@@ -66,10 +75,7 @@ pub fn JudgedCheck.findings(self) -> List<Finding> {
 
   prove tears_in(findings) == []
 
-  // In a check that's too dark, paper can't be told from the backdrop.
-  if darkness is none { findings.append(standard.tears()) }
-
-  findings
+  findings + tears
 }
 
 pub spec fn tears_in(findings: [Finding]) -> [Finding] {
@@ -79,18 +85,18 @@ pub spec fn tears_in(findings: [Finding]) -> [Finding] {
 // Whether the scan has 24 lines of pixels along this side, and each tile that they touch is
 // backdrop.
 spec fn JudgedCheck.is_black_along(self, side: Side) -> Bool {
-  side.axis.pixels_in(@grid).1 >= 24 and every row in 0..@grid.rows() {
-    every column in 0..@grid.columns() {
-      tile = @grid.tile(column, row)
-      distance = match side {
-        :top => Int(tile.top)
-        :bottom => @grid.height - tile.bottom
-        :left => Int(tile.left)
-        :right => @grid.width - tile.right
-      }
+  side.axis.pixels_in(@grid).1 >= 24 and every place: Place {
+    if place.is_in(@grid) and side.distance(@grid, place) < 24 { @at(place).is_backdrop }
+  }
+}
 
-      distance >= 24 or @at(Place { row, column }).is_backdrop
-    }
+// How many lines of pixels there are between this side and a tile.
+spec fn Side.distance(self, grid: Grid, place: Place) -> Int {
+  match self {
+    :top => tile_size * place.row
+    :bottom => max(grid.height - tile_size * (place.row + 1), 0)
+    :left => tile_size * place.column
+    :right => max(grid.width - tile_size * (place.column + 1), 0)
   }
 }
 
@@ -111,13 +117,24 @@ fn JudgedCheck.at(self, place: Place) -> Verdict {
 fn JudgedCheck.tiles_where(self, is_wanted: fn(Place) -> Bool) -> List<Place> {
   claim every place in result { place.is_in(@grid) }
   claim result.size <= @grid.tile_count()
+  claim every place: Place {
+    if place.is_in(@grid) and is_wanted(place) { not result.is_empty() }
+  }
 
   var tiles = List<Place>()
   for row in 0..@grid.rows() {
     invariant tiles.size <= row * @grid.columns()
+    invariant every seen: Place {
+      if seen.is_in(@grid) and seen.row < row and is_wanted(seen) { not tiles.is_empty() }
+    }
 
     for column in 0..@grid.columns() {
       invariant tiles.size <= row * @grid.columns() + column
+      invariant every seen: Place {
+        if seen.is_in(@grid) and (seen.row, seen.column) < (row, column) and is_wanted(seen) {
+          not tiles.is_empty()
+        }
+      }
 
       place = Place { row, column }
       if is_wanted(place) { tiles.push(place) }
@@ -171,16 +188,75 @@ fn Axis.thickness(self, grid: Grid, place: Place) -> Int {
   if self is :across { tile.height() } else { tile.width() }
 }
 
-fn JudgedCheck.streak_tiles(self, axis: Axis) -> List<Place> {
+fn JudgedCheck.streak_tiles(self, axis: Axis, counts_bands: Bool = true) -> List<Place> {
+  claim every side: Side {
+    if counts_bands and side.axis == axis and @is_black_along(side) { not result.is_empty() }
+  }
+
   (line_count, length) = axis.lines_in(@grid)
   interiors = List.filled_by(length, step => @interior(axis, step))
-  is_streaked = List.filled_by(line_count, line => {
+  var is_streaked = List.filled_by(line_count, line => {
     @is_streak(axis, line, interiors)
       or @is_seam(axis, line - 1, interiors)
       or @is_seam(axis, line, interiors)
   })
 
+  if counts_bands {
+    (first, last) = if axis is :across { (Side.top, Side.bottom) } else { (Side.left, Side.right) }
+    is_streaked[..@band_lines(first)].fill(true)
+    is_streaked[line_count - @band_lines(last)..].fill(true)
+  }
+
+  prove every side: Side {
+    if counts_bands and side.axis == axis and @is_black_along(side) {
+      place = side.place(@grid, 0, 0)
+      place.is_in(@grid) and is_streaked[if axis is :across { place.row } else { place.column }]
+    }
+  }
+
   @tiles_where(place => is_streaked[if axis is :across { place.row } else { place.column }])
+}
+
+// Backdrop that's this many pixels deep along a whole side is a band. It may only be a margin, but
+// the two look the same, and scans are meant to be cropped.
+const min_band = 24
+
+// How many lines of tiles the band along this side has, or 0 if there's no band.
+fn JudgedCheck.band_lines(self, side: Side) -> Int {
+  claim 0 <= result <= side.axis.lines_in(@grid).0
+  claim if @is_black_along(side) { result > 0 }
+  claim never panics
+  claim terminates
+
+  (line_count, _) = side.axis.lines_in(@grid)
+  var lines = 0, pixels = 0
+  while lines < line_count and @is_all_backdrop(side, lines) {
+    invariant pixels
+      == if lines < line_count {
+        side.distance(@grid, side.place(@grid, lines, 0))
+      } else {
+        side.axis.pixels_in(@grid).1
+      }
+
+    pixels += side.axis.thickness(@grid, side.place(@grid, lines, 0))
+    lines += 1
+  }
+
+  if pixels >= min_band { lines } else { 0 }
+}
+
+fn JudgedCheck.is_all_backdrop(self, side: Side, depth: Int) -> Bool {
+  proved require 0 <= depth < side.axis.lines_in(@grid).0
+  claim if @is_black_along(side) and side.distance(@grid, side.place(@grid, depth, 0)) < 24 {
+    result
+  }
+
+  (_, length) = side.axis.lines_in(@grid)
+  for step in 0..length {
+    if not @at(side.place(@grid, depth, step)).is_backdrop { return false }
+  }
+
+  true
 }
 
 // The lines that are strictly between `first` and `last` are clear of the paper's own edges, which

@@ -602,3 +602,26 @@ test "a sample with a black band never passes, on any side, at any turn and any 
     expect (side, is_dark_or_torn or flaws.has(:streaked(side.axis))) == (side, true)
   }
 }
+
+test "a band's tiles join those of other streaks, up to the first line that isn't all backdrop" {
+  (backdrop, paper) = ("#".repeat(90), ".".repeat(90))
+  streak = "-".repeat(90)
+  picture = [backdrop, backdrop, "-" + backdrop[1..], paper, streak, paper, paper, paper, backdrop]
+  check = check_from(picture.map(row => row[..]))
+  tiles = check.tiles_where(place => place.row is 0 | 1 | 4)
+  expect check.findings() == [Finding { flaw: :streaked(:across), tiles }]
+}
+
+test "a band is measured in pixels, from its own side" {
+  (side, partial) = (each(Side.all), each(1, 7, 8, 16))
+  least = if side.is_first { 32 } else if partial < 8 { partial + 32 } else { partial + 16 }
+  paper = draw(side.axis, 160 + partial, 1400, (_, _) => 225)
+  expect flaws_in(with_line(paper, side, least, 10)) == [:streaked(side.axis)]
+  expect flaws_in(with_line(paper, side, least - 8, 10)) == []
+}
+
+test "a band isn't a streak in a check that's too dark or torn" {
+  expect check_from(["###", "###", "...", "..."]).flaws() == [:too_dark]
+  expect check_from(["###", "###", "...", "...", "..."]).flaws()
+    == [:torn(:top_left), :torn(:top_right)]
+}
