@@ -812,3 +812,23 @@ test "a black band along one side is a streak once it's 24 pixels deep" with sce
     expect run_command("review monday.stats") == streaked
   })
 }
+
+test "a list never replaces another day's batch" with scenarios {
+  with_earlier_list(() => {
+    scanned = run_command("scan dark.scan --save tuesday.stats --brief")
+    stderr = "checkscan: \"tuesday.stats\": it isn't plain text, so it won't be replaced\n"
+    expect run_command("review monday.stats --rescan tuesday.stats")
+      == CommandResult { exit_code: 2, stderr }
+    expect run_command("review tuesday.stats --brief") == scanned
+  })
+}
+
+test "a list never replaces a scan that has lost its first byte" with scenarios {
+  with_earlier_list(() => {
+    cut = copy gray_scan('x')[1..]
+    write_file("cut.scan", cut)
+    stderr = "checkscan: \"cut.scan\": it isn't plain text, so it won't be replaced\n"
+    expect run_command("scan --rescan cut.scan good.scan") == CommandResult { exit_code: 2, stderr }
+    expect read_file_bytes("cut.scan") == cut
+  })
+}
