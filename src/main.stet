@@ -480,6 +480,15 @@ fn check_not_a_scan(target: cli.File) {
     }
   }
 
+  // Nor is a batch, or any other that isn't plain text.
+  claim every contents: List<u8> {
+    if succeeds
+        and io.holds(target.path().display(), contents)
+        and (batches.decode(contents) succeeds or not is_plain_text(contents)) {
+      any io.stat(path) returned found { path == target.path() and found?.kind != :file }
+    }
+  }
+
   existing = io.stat(target.path()) else return
   if existing.kind is :file and is_scan(io.open(target.path())) {
     fail Refusal { name: target.text(), reason: "it's a scan, so it won't be replaced" }
@@ -496,6 +505,17 @@ fn is_scan(file: io.File) -> Bool {
   }
 
   true
+}
+
+// Whether this is UTF-8, with no control characters but tabs, carriage returns and line feeds.
+fn is_plain_text(contents: [u8]) -> Bool {
+  not contents.any(byte => is_stray_control(byte))
+    and contents.utf8() is some(text)
+    and not text.chars.any(char => char is '\u{80}'..='\u{9F}')
+}
+
+fn is_stray_control(byte: u8) -> Bool {
+  (byte < ' ' or byte == 0x7f) and byte is not '\t' | '\r' | '\n'
 }
 
 fn read_batch(file: cli.File) -> Batch {

@@ -832,3 +832,33 @@ test "a list never replaces a scan that has lost its first byte" with scenarios 
     expect read_file_bytes("cut.scan") == cut
   })
 }
+
+test "a list only replaces plain text, and otherwise nothing is written" with scenarios {
+  (middle, is_replaced) = each(
+    (concat(["\t\r\n ~"]), true),
+    (concat(["é\u{A0}\u{FEFF}\u{200F}\u{2028}\u{FFFD}\u{10FFFF}"]), true),
+    (concat([each("\u{0}", "\u{8}", "\u{B}", "\u{C}", "\u{1B}", "\u{1F}", "\u{7F}")]), false),
+    (concat([each("\u{80}", "\u{9F}")]), false),
+    (concat([[0xff]]), false),
+    (concat([[0xc3]]), false),
+    (concat([[0xc0, 0xaf]]), false),
+    (concat([[0xed, 0xa0, 0x80]]), false),
+  )
+  contents = concat(["x".repeat(each(0, 4095, 70_000)), middle])
+  with_tool(() => {
+    write_file("dark.scan", gray_scan('#'))
+    write_file("old", contents)
+    result = run_command("scan dark.scan --save new --rescan old")
+    if is_replaced {
+      expect result.exit_code == 1 and read_file("old") == "dark.scan\n"
+    } else {
+      stderr = "checkscan: \"old\": it isn't plain text, so it won't be replaced\n"
+      expect result == CommandResult { exit_code: 2, stderr }
+      expect read_file_bytes("old") == contents and read_file_bytes("new") is none
+    }
+  })
+}
+
+test "any list can be replaced by the next" (outcomes: List<(Text, Outcome)>) {
+  expect is_plain_text(report.rescan_list(outcomes))
+}
