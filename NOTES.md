@@ -1,8 +1,7 @@
 # Notes
 
 ## Open questions
-- Should `--rescan` replace a scan? Its FILE is to be replaced without asking, but rule 6 says that no scan is overwritten, and `--rescan *.scan` is an easy slip. For now a scan is refused, and any other file is replaced.
-- Does `scan --save` "fail to save its batch" when one of its files can't be read? It saves nothing then, but it does print its report, and rule 11 says that the list agrees with the report. For now the list is written.
+None.
 
 ## Rules that must always hold
 1. A review of the stored statistics gives every tile the verdict that its unrounded statistics get, and so finds exactly what a scan with the same thresholds and layout finds.
@@ -18,6 +17,7 @@
 11. The list that `--rescan` writes names exactly the files that the report doesn't call usable.
 12. That list is never left half written.
 13. A check with a black band along one side never passes. A band is the lines of tiles that are all backdrop, from that side up to the first that isn't, if together they're 24 pixels deep or more.
+14. `--rescan` never replaces a batch, or any other file that isn't empty or plain text.
 
 ## Other rules
 - Statistics are stored rounded down, since the nearest 16-bit float could cross a threshold. A statistic that equals a threshold isn't below it.
@@ -46,7 +46,8 @@
 - If the batch can't be saved, the command fails and prints no report.
 - Scans have to be ordinary files, and not pipes.
 - `--save` only replaces an earlier batch or an empty file, and `sample` replaces nothing. The name is checked before the scans are read, and again as the batch is saved.
-- To `--rescan`, a scan is any file that starts with `CKS1`, even a damaged one. The exception is plain lines of text whose header disagrees with their length, since a list's first name may start that way.
+- To `--rescan`, a scan is any file that starts with `CKS1`, even a damaged one. The exception is plain lines of text whose header disagrees with their length, since a list's first name may start that way. A scan is refused even if it's plain text.
+- The control characters that plain text can't have are U+0000 to U+001F and U+007F to U+009F, apart from tabs, carriage returns and line feeds.
 - `--rescan` knows the command's batch and layout by any spelling or link, even if the batch is still to be made. Its name is checked before the scans are read, and again as the list is written.
 - A review uses the thresholds and the layout of the batch's scan, apart from any that it's given. A batch with no layout has the default `--ink`.
 - `tiles` takes a check's name as it was given to `scan`.

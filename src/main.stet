@@ -13,8 +13,8 @@ import ./scans { Scan }
 import ./statistics { MeasuredCheck }
 import ./verdicts { Criteria, FieldRules, Thresholds }
 
-// The only way to replace a file is straight after `check_replaceable` or `check_not_a_scan` has
-// passed it.
+// The only way to replace a file is straight after `check_replaceable` or `check_list_replaceable`
+// has passed it.
 claim never uses files except [files.read, io.save_new, save_batch, save_list]
 claim never uses save_list except [write_list]
 
@@ -339,14 +339,14 @@ fn scan_batch(files: [cli.File], save: cli.File?, judging: Judging) -> u8 {
     write_list never called
       and if judging.rescan is some(list) {
         check_not_in_use(list, save, judging.layout) returned _
-          and check_not_a_scan(list) returned _
+          and check_list_replaceable(list) returned _
       }
   }
 
   if save is some(target) { check_replaceable(target) }
   if judging.rescan is some(list) {
     check_not_in_use(list, save, judging.layout)
-    check_not_a_scan(list)
+    check_list_replaceable(list)
   }
 
   criteria = judging.criteria(verdicts.default_criteria)
@@ -459,16 +459,16 @@ fn save_list(target: cli.File, contents: [u8]) {
   claim never uses files except [files.read, io.save_new, io.save]
   claim before io.save_new(path, saved, _) { path == target.path() and saved == contents }
   claim before io.save(path, saved, _) { path == target.path() and saved == contents }
-  claim before io.save(_, _, _) { last check_not_a_scan(target) returned _ }
+  claim before io.save(_, _, _) { last check_list_replaceable(target) returned _ }
   claim if succeeds { io.save_new returned _ or io.save returned _ }
 
   if not io.exists(target.path()) and save_if_free(target.path(), contents) { return }
-  check_not_a_scan(target)
+  check_list_replaceable(target)
   io.save(target.path(), contents)
 }
 
-// A list may replace anything but a scan, so a slip like `--rescan *.scan` loses nothing.
-fn check_not_a_scan(target: cli.File) {
+// A list may only replace plain text, so a slip like `--rescan *.scan` loses no scan or batch.
+fn check_list_replaceable(target: cli.File) {
   // No ordinary file is passed if it's a well-formed scan, or starts as one and isn't a list.
   claim never uses files except [files.read]
   claim every contents: List<u8> {
@@ -490,8 +490,14 @@ fn check_not_a_scan(target: cli.File) {
   }
 
   existing = io.stat(target.path()) else return
-  if existing.kind is :file and is_scan(io.open(target.path())) {
+  if existing.kind is not :file { return }
+  file = io.open(target.path())
+  if is_scan(file) {
     fail Refusal { name: target.text(), reason: "it's a scan, so it won't be replaced" }
+  }
+
+  if not holds_plain_text(file) {
+    fail Refusal { name: target.text(), reason: "it isn't plain text, so it won't be replaced" }
   }
 }
 
@@ -505,6 +511,15 @@ fn is_scan(file: io.File) -> Bool {
   }
 
   true
+}
+
+// Most other files show what they are at once, so a huge one needn't be read whole.
+fn holds_plain_text(file: io.File) -> Bool {
+  if file.read_exact(0, 4096) is some(start) and start.any(byte => is_stray_control(byte)) {
+    return false
+  }
+
+  is_plain_text(file.read_all())
 }
 
 // Whether this is UTF-8, with no control characters but tabs, carriage returns and line feeds.

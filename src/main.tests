@@ -726,9 +726,9 @@ test "a list never replaces a scan, even a damaged one" with scenarios {
   })
 }
 
-test "a list replaces any other file" with scenarios {
+test "a list replaces any other file of plain text" with scenarios {
   with_earlier_list(() => {
-    list = each("junk.scan", "monday.stats", "signed.layout")
+    list = each("junk.scan", "signed.layout")
     expect run_command("scan junk.scan --rescan {list}") == run_command("scan junk.scan")
     expect read_file(list) == "junk.scan\n"
   })

@@ -60,3 +60,8 @@ echo dark.scan | cmp - list
 expect_exit 2 scan "$(printf 'two\nlines')" "$(printf 'bad\377 byte')" --rescan list
 sed -n 's/: rejected: .*//p' out | cmp - list
 [ "$(wc -l < list)" = 2 ]
+
+# A file that isn't plain text is refused, even if it's larger than memory.
+truncate -s 200G huge
+expect_refusal "it isn't plain text" review batch --rescan huge
+rm huge
