@@ -625,3 +625,9 @@ test "a band isn't a streak in a check that's too dark or torn" {
   expect check_from(["###", "###", "...", "...", "..."]).flaws()
     == [:torn(:top_left), :torn(:top_right)]
 }
+
+test "a white streak 4 mm thick through the amount is found, whatever the paper's gray" {
+  var scan = Sample { paper: each(u8(215), 216, 217) }.draw()
+  scan.pixels[287 * scan.width..319 * scan.width].fill(255)
+  expect flaws_in(scan) == [:streaked(:across)]
+}
