@@ -1,3 +1,4 @@
+import random
 import ./samples { Sample }
 import ./scans { Scan }
 import ./statistics
@@ -630,4 +631,57 @@ test "a white streak 4 mm thick through the amount is found, whatever the paper'
   var scan = Sample { paper: each(u8(215), 216, 217) }.draw()
   scan.pixels[287 * scan.width..319 * scan.width].fill(255)
   expect flaws_in(scan) == [:streaked(:across)]
+}
+
+// Adds Gaussian noise of this many levels.
+fn with_grain(take scan: Scan, levels: F64, seed: u32) -> Scan {
+  var grainy = scan, rng = random.new(seed)
+  for edit gray in grainy.pixels {
+    gray = u8((F64(gray) + levels * rng.normal()).round().to_int_clamped(0, 255))
+  }
+
+  grainy
+}
+
+type WideThickness = Int where 32 <= it <= 64
+type Strength = Int where 25 <= it <= 60
+type Grain = Int where 0 <= it <= 6
+
+test "a wide streak is found at any strength and in any grain, wherever it falls" (
+  axis: Axis,
+  thickness: WideThickness,
+  strength: Strength,
+  is_light: Bool,
+  grain: Grain,
+  seed: u32,
+) {
+  streak = if is_light { 190 + strength } else { 190 - strength }
+  for first in 0..48 {
+    scan = draw(axis, 160, 128, (line, _) => if first <= line < first + thickness {
+      streak
+    } else {
+      190
+    })
+
+    expect (first, flaws_in(with_grain(scan, F64(grain), seed))) == (first, [:streaked(axis)])
+  }
+}
+
+test "gradual shading is no streak, even where it crosses a printed line" {
+  (axis, per_tile, grain) = (each(Axis.all), each(3, 10, 14, 17), each(0.0, 6.0))
+  (tiles, is_rising) = (each(3, 6), each(false, true))
+  for start in 16..96 by 3 {
+    scan = draw(axis, 224, 128, (line, step) => {
+      shade = per_tile * (line - start).clamp(0, 16 * tiles) / 16
+      if 87 <= line < 89 and 24 <= step < 104 {
+        30
+      } else if is_rising {
+        130 + shade
+      } else {
+        235 - shade
+      }
+    })
+
+    expect (start, flaws_in(with_grain(scan, grain, 1))) == (start, [])
+  }
 }
