@@ -25,6 +25,7 @@ None.
 - The outermost tile of paper on each side isn't searched for streaks, since the paper's own edge looks like one. A partial tile doesn't count as paper for this if it's darker than the one before it, and would be backdrop if it were filled out with black. A printed line that runs to within a tile of both ends counts as a streak.
 - At least half of a streak's line has to be on the paper that's searched.
 - A change of gray between two lines of tiles is judged where both tiles are flat, by the whole parts of their means. It has to show in all such pairs, and they have to make up a quarter of the line. Both lines are listed.
+- A change of gray across one line of tiles is judged where the tiles before and after it are flat, and has to show in all such pairs. It's shading if, in any of them, it goes on into the next flat tile by a quarter as much. In a quarter of the line, the tile between has to be marked, or differ from one of the pair by twice `--flat`. Only that line is listed.
 - Skew needs enough turned edges to reach halfway along the check. Streaks don't count as edges.
 - A light tile on a corner's diagonal is a speck, and doesn't end a tear, if the tiles on both of its inner sides are backdrop.
 - A tile within 8 pixels of the scan's edge counts as backdrop under a light line if the first tile past those 8 pixels is backdrop, it isn't flat where a line would only cover a part, and a white line would explain its gray. It adds to a tear's depth, but isn't listed among its tiles.

@@ -199,6 +199,7 @@ fn JudgedCheck.streak_tiles(self, axis: Axis, counts_bands: Bool = true) -> List
     @is_streak(axis, line, interiors)
       or @is_seam(axis, line - 1, interiors)
       or @is_seam(axis, line, interiors)
+      or @holds_side(axis, line, interiors)
   })
 
   if counts_bands {
@@ -320,6 +321,46 @@ fn JudgedCheck.is_seam(self, axis: Axis, line: Int, interiors: [Interior]) -> Bo
   }
 
   2 * on_paper >= interiors.size and 4 * changed >= interiors.size
+}
+
+// A wide streak's side can fall inside this line and barely mark it, or have its direction hidden
+// by grain. It still shows as a change of gray between the flat tiles before and after the line.
+// Shading does too, but that goes on past them, and leaves this line flat and in between.
+fn JudgedCheck.holds_side(self, axis: Axis, line: Int, interiors: [Interior]) -> Bool {
+  require interiors.size == axis.lines_in(@grid).1
+  require every interior in interiors {
+    0 <= interior.first <= interior.last < axis.lines_in(@grid).0
+  }
+
+  claim never panics
+
+  var on_paper = 0, sharp = 0
+  for step, interior in interiors {
+    if not (interior.first + 1 < line < interior.last - 1) { continue }
+    on_paper += 1
+    (before, after) = (@at(axis.place(line - 1, step)), @at(axis.place(line + 1, step)))
+    if not (before.is_flat and after.is_flat) { continue }
+    if not @thresholds.tells_apart(before.gray, after.gray)
+        or goes_on(before, after, @at(axis.place(line + 2, step)))
+        or goes_on(after, before, @at(axis.place(line - 2, step))) {
+      return false
+    }
+
+    tile = @at(axis.place(line, step))
+    if not tile.is_flat
+        or @thresholds.tells_apart(before.gray, tile.gray)
+        or @thresholds.tells_apart(tile.gray, after.gray) {
+      sharp += 1
+    }
+  }
+
+  2 * on_paper >= interiors.size and 4 * sharp >= interiors.size
+}
+
+// Whether a change of gray from one tile to another goes on into a third, by a quarter as much.
+fn goes_on(from: Verdict, to: Verdict, beyond: Verdict) -> Bool {
+  (change, further) = (Int(to.gray) - Int(from.gray), Int(beyond.gray) - Int(to.gray))
+  beyond.is_flat and if change > 0 { 4 * further >= change } else { 4 * further <= change }
 }
 
 // A check is skewed if most of its straight edges are turned the same way, and there are enough of

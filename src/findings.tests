@@ -685,3 +685,18 @@ test "gradual shading is no streak, even where it crosses a printed line" {
     expect (start, flaws_in(with_grain(scan, grain, 1))) == (start, [])
   }
 }
+
+test "a change of gray across a line of tiles has that line behind it" {
+  tiles = List.filled_by(2, column => Place { row: 2, column })
+  expect check_from(["..", "..", "xx", "dd", "dd"]).streak_tiles(:across) == tiles
+}
+
+test "a change across a line shows wherever both sides are flat, and in a quarter of it" {
+  expect check_from(["....", "....", "xxxx", "dxxx", "dxxx"]).flaws() == [:streaked(:across)]
+  expect check_from(["....", "....", "xxxx", "ddd.", "...."]).flaws() == []
+  expect check_from([".....", ".....", "xxxxx", "dxxxx", "dxxxx"]).flaws() == []
+}
+
+test "a change across a line has to be clear of the paper's outermost tiles" {
+  expect check_from(["dd", "xx", "..", "..", "xx", "dd"]).flaws() == []
+}
