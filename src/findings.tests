@@ -1,3 +1,4 @@
+import math { pi, tau }
 import random
 import ./samples { Sample }
 import ./scans { Scan }
@@ -699,4 +700,70 @@ test "a change across a line shows wherever both sides are flat, and in a quarte
 
 test "a change across a line has to be clear of the paper's outermost tiles" {
   expect check_from(["dd", "xx", "..", "..", "xx", "dd"]).flaws() == []
+}
+
+// A ruled line, with the heights of the letters that are written on it from its left end.
+data Written { left: F64, right: F64, base: F64, heights: List<F64> }
+
+// Draws ruled lines and joined-up loops that lean this many degrees to the right. The paper is
+// turned about its middle, and fills the scan. Lengths are at 300 dots to the inch, before `scale`.
+fn draw_writing(
+  width: Int,
+  height: Int,
+  lines: [Written],
+  lean: F64,
+  turn: F64 = 0.0,
+  scale: F64 = 1.0,
+) -> Scan {
+  var strokes = List<(Point, F64)>()
+  for line in lines {
+    for step in 0..(2.0 * (line.right - line.left)).to_int_clamped() {
+      strokes.push((Point { x: line.left + F64(step) / 2.0, y: line.base }, 1.5))
+    }
+
+    for step in 0..200 * line.heights.size {
+      t = F64(step) / 200.0
+      up = line.heights[step / 200] * (pi * t).sin().powi(2)
+      x = line.left + 30.0 * t + 7.0 * (tau * t).sin() + lean.to_radians().tan() * up
+      if up > 0.0 { strokes.push((Point { x, y: line.base - 1.0 - up }, 2.0)) }
+    }
+  }
+
+  var scan = draw(:across, height, width, (_, _) => 126)
+  (rotation, middle) = (Rotation(turn), Point { x: F64(width) / 2.0, y: F64(height) / 2.0 })
+  for (point, radius) in strokes {
+    at = rotation.apply(Point { x: scale * point.x - middle.x, y: scale * point.y - middle.y })
+    dot(edit scan, Point { x: middle.x + at.x, y: middle.y + at.y }, scale * radius)
+  }
+
+  scan
+}
+
+// Inks a dot with a soft edge.
+fn dot(edit scan: Scan, at: Point, radius: F64) {
+  (left, top) = ((at.x - 3.0).to_int_clamped(), (at.y - 3.0).to_int_clamped())
+  for y in max(top, 0)..min(top + 7, scan.height) {
+    for x in max(left, 0)..min(left + 7, scan.width) {
+      ink = (radius + 0.5 - (F64(x) + 0.5 - at.x).hypot(F64(y) + 0.5 - at.y)).clamp(0.0, 1.0)
+      edit gray = scan.pixels[y * scan.width + x]
+      gray = min(gray, u8((126.0 - 91.0 * ink).to_int_clamped(0, 255)))
+    }
+  }
+}
+
+// Two lines that are full of writing, and one that's just begun.
+fn three_lines() -> List<Written> {
+  [(89.0, 16), (169.0, 16), (249.0, 4)].map(((base, letters)) => {
+    heights = List.filled_by(letters, at => [30.0, 62.0, 30.0, 30.0, 62.0, 30.0, 62.0][at % 7])
+    Written { left: 60.0, right: 560.0, base, heights }
+  })
+}
+
+test "writing that leans 25 degrees doesn't make a straight check skewed" {
+  expect flaws_in(draw_writing(624, 288, three_lines(), lean: 25.0)) == []
+}
+
+test "writing that leans against a cropped check's turn neither hides nor reverses it" {
+  scan = draw_writing(624, 288, three_lines(), lean: each(5.0, 25.0), turn: 3.0)
+  expect flaws_in(scan) == [:skewed(:counterclockwise)]
 }
