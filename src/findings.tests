@@ -767,3 +767,30 @@ test "writing that leans against a cropped check's turn neither hides nor revers
   scan = draw_writing(624, 288, three_lines(), lean: each(5.0, 25.0), turn: 3.0)
   expect flaws_in(scan) == [:skewed(:counterclockwise)]
 }
+
+type Lean = Int where -30 <= it <= 30
+
+test "writing at any lean and of any size leaves the skew to the ruled lines" (
+  lean: Lean,
+  is_fine: Bool,
+  seed: u32,
+) {
+  var rng = random.new(seed)
+  scale = if is_fine { 1.0 } else { 2.0 / 3.0 }
+  lines = List.filled_by(4, number => {
+    heights = List.filled_by(rng.between(10, 20), _ => {
+      [0.0, 30.0, 30.0, 30.0, 30.0, 72.0, 72.0][rng.below(7)] * (0.8 + 0.4 * rng.float())
+    })
+
+    base = 130.0 + 100.0 * F64(number) + 16.0 * rng.float()
+    Written { left: 60.0, right: 840.0, base, heights }
+  })
+
+  (width, height) = if is_fine { (900, 510) } else { (600, 340) }
+  for turn in [0.0, 1.0, -1.0, 3.0, -3.0, F64(rng.between(4, 20)), -F64(rng.between(4, 20))] {
+    way: Turn = if turn > 0.0 { :counterclockwise } else { :clockwise }
+    expected: List<Flaw> = if turn.abs() < 2.0 { [] } else { [:skewed(way)] }
+    expect (turn, flaws_in(draw_writing(width, height, lines, F64(lean), turn, scale)))
+      == (turn, expected)
+  }
+}
