@@ -26,7 +26,8 @@ None.
 - At least half of a streak's line has to be on the paper that's searched.
 - A change of gray between two lines of tiles is judged where both tiles are flat, by the whole parts of their means. It has to show in all such pairs, and they have to make up a quarter of the line. Both lines are listed.
 - A change of gray across one line of tiles is judged where the tiles before and after it are flat, and has to show in all such pairs. It's shading if, in any of them, it goes on into the next flat tile by a quarter as much. In a quarter of the line, the tile between has to be marked, or differ from one of the pair by twice `--flat`. Only that line is listed.
-- Skew needs enough turned edges to reach halfway along the check. Streaks don't count as edges.
+- A tile is on a ruled line if its edge is within 45 degrees of the scan's longer side, and points at 4 other tiles whose direction is within 2 whole degrees of its own, up to 16 tiles away. If some tile points at more, it takes half as many as that one, but never more than 8. The paper's own long edges count too.
+- Skew needs the turned tiles of ruled lines to span half of the check, or else enough turned edges to reach halfway along it. It lists every edge that's turned that way, on a ruled line or not. Streaks and bands don't count as edges.
 - A light tile on a corner's diagonal is a speck, and doesn't end a tear, if the tiles on both of its inner sides are backdrop.
 - A tile within 8 pixels of the scan's edge counts as backdrop under a light line if the first tile past those 8 pixels is backdrop, it isn't flat where a line would only cover a part, and a white line would explain its gray. It adds to a tear's depth, but isn't listed among its tiles.
 - A corner isn't torn if the paper shows along both of its edges for three tiles. A tile shows it by not being backdrop, or by having the edge's direction.

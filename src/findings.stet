@@ -1,7 +1,7 @@
 // A check's findings, from its tiles' verdicts. No statistic reaches this module, so a review that
 // gets the same verdicts gets the same findings.
 
-part fields, outline
+part fields, outline, ruled_lines
 
 import ./layouts { Field, Layout, Name, Percent }
 import ./tiling { Corner, Grid, tile_size }
@@ -363,14 +363,19 @@ fn goes_on(from: Verdict, to: Verdict, beyond: Verdict) -> Bool {
   beyond.is_flat and if change > 0 { 4 * further >= change } else { 4 * further <= change }
 }
 
-// A check is skewed if most of its straight edges are turned the same way, and there are enough of
-// those to reach halfway along it, so that one stroke of a pen can't decide.
+// A check is skewed if most of its ruled lines' tiles are turned the same way, or most of its
+// straight edges if it shows no such lines. So that one stroke of a pen can't decide, those lines
+// have to span half of the check, or there have to be enough turned edges to.
 inline fn JudgedCheck.skew(self, printed: [Place]) -> Finding? {
   straight = printed.filter(place => @at(place).edge != :no_edge)
+  ruled = @on_ruled_lines(straight)
+  deciding = if ruled.is_empty() { straight[..] } else { ruled[..] }
   for turn in Turn.all {
     turned: Edge = if turn is :clockwise { :clockwise } else { :counterclockwise }
     tiles = straight.filter(place => @at(place).edge == turned)
-    if 2 * tiles.size > straight.size and 2 * tiles.size >= max(@grid.columns(), @grid.rows()) {
+    votes = deciding.count(place => @at(place).edge == turned)
+    reach = max(tiles.size, @span(ruled.filter(place => @at(place).edge == turned)))
+    if 2 * votes > deciding.size and 2 * reach >= max(@grid.columns(), @grid.rows()) {
       return Finding { flaw: :skewed(turn), tiles }
     }
   }

@@ -30,6 +30,14 @@ fn verdict_for(symbol: u8) -> Verdict {
       'd' => 90
       else => 225
     },
+    direction: match symbol {
+      '-' => 0
+      '~' => 1
+      '/' | '=' => 2
+      '|' => 90
+      'c' => 177
+      else => none
+    },
     is_dark: symbol is 'd' | '#',
     is_backdrop: symbol == '#',
     is_flat: symbol is '.' | 'd' | '#',
@@ -793,4 +801,24 @@ test "writing at any lean and of any size leaves the skew to the ruled lines" (
     expect (turn, flaws_in(draw_writing(width, height, lines, F64(lean), turn, scale)))
       == (turn, expected)
   }
+}
+
+test "five tiles in line are a ruled line, and outvote any number of other edges" {
+  strokes = "////......"
+  expect check_from(["-x-x-x-x-.", strokes, strokes]).flaws() == []
+  expect check_from(["-x-x-x-xx.", strokes, strokes]).flaws() == [:skewed(:counterclockwise)]
+}
+
+test "a turned line that's mostly written over counts if it spans half of the check" {
+  (blank, upright) = (".".repeat(20), "|".repeat(20))
+  expect check_from(["///xxxxx//..........", blank, upright]).flaws()
+    == [:skewed(:counterclockwise)]
+  expect check_from(["///xxxx//...........", blank, upright]).flaws() == []
+}
+
+test "a check that's on its side is judged by its ruled lines too" {
+  (turn, expected) = each((0.0, List<Flaw>()), (3.0, [:skewed(:counterclockwise)]))
+  level = draw_writing(624, 288, three_lines(), lean: 25.0, turn)
+  sideways = draw(:down, 288, 624, (y, x) => level.pixels[y * 624 + 623 - x])
+  expect flaws_in(sideways) == expected
 }

@@ -40,10 +40,12 @@ pub fn snap_tilt(degrees: Tilt) -> Half { round_down((degrees * 8.0).floor() / 8
 pub type Edge = no_edge | level | upright | counterclockwise | clockwise
 
 // `edge` is judged by the threshold for skew. `standard_edge` is judged by the standard tilt, so
-// that changing that threshold doesn't change what counts as a streak or a tear. `gray` is the
-// whole part of the mean, for comparing one tile with another.
+// that changing that threshold doesn't change what counts as a streak or a tear. `gray` and
+// `direction` are the whole parts of the mean and the direction, for comparing one tile with
+// another. A flat tile has no direction.
 pub data Verdict {
   gray: u8,
+  direction: u8?,
   is_dark: Bool,
   is_backdrop: Bool,
   is_flat: Bool,
@@ -56,6 +58,7 @@ pub fn judge(tile: Statistics, thresholds: Thresholds) -> Verdict {
   direction = if is_flat { none } else { tile.direction }
   Verdict {
     gray: halves.whole_part(tile.mean),
+    direction: direction.map(degrees => halves.whole_part(degrees)),
     is_dark: is_below(tile.mean, thresholds.dark),
     is_backdrop: is_below(tile.mean, thresholds.backdrop),
     is_flat,
