@@ -862,3 +862,28 @@ test "a list only replaces plain text, and otherwise nothing is written" with sc
 test "any list can be replaced by the next" (outcomes: List<(Text, Outcome)>) {
   expect is_plain_text(report.rescan_list(outcomes))
 }
+
+test "a black band and a streak in a scan 1,201 pixels wide are both found" with scenarios {
+  set_time_limit(120s)
+  with_tool(() => {
+    band = List.filled_by(80, line => " --streak {480 + line}").join("")
+    expect run_command("sample band.scan --paper 130 --turn 0.5{band}") == CommandResult {}
+    expect run_command("sample thin.scan --turn 0.1 --streak 136") == CommandResult {}
+    lines = """
+      {default_heading}
+      band.scan: unusable
+        streaked across (380 tiles)
+          rows 30-34: columns 0-75
+      thin.scan: unusable
+        streaked across (76 tiles)
+          row 8: columns 0-75
+      0 usable, 2 unusable, 0 rejected
+
+      """
+    expect run_command("scan band.scan thin.scan --save tuesday.stats")
+      == CommandResult { exit_code: 1, stdout: lines }
+    brief = lines.split('\n').filter(line => not line.starts_with("    ")).join("\n")
+    expect run_command("review tuesday.stats --brief")
+      == CommandResult { exit_code: 1, stdout: brief }
+  })
+}
