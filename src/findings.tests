@@ -822,3 +822,26 @@ test "a check that's on its side is judged by its ruled lines too" {
   sideways = draw(:down, 288, 624, (y, x) => level.pixels[y * 624 + 623 - x])
   expect flaws_in(sideways) == expected
 }
+
+test "a streak is found however long the scan is that way, and however dim its last pixels are" {
+  (axis, length, fade) = (each(Axis.all), each(129..=144), each(1..=3))
+
+  // A thin streak, a wide one whose sides fall between tiles, and one whose sides fall inside them.
+  (first, thickness, percent) = each((40, 1, 70), (48, 32, 85), (43, 32, 85))
+  for last_gray in [65, 90, 120, 200] {
+    scan = draw(axis, 128, length, (line, step) => {
+      gray = last_gray + (225 - last_gray) * min(length - 1 - step, fade) / fade
+      if first <= line < first + thickness { gray * percent / 100 } else { gray }
+    })
+
+    // Grain leaves a wide streak to be found by its change of gray alone.
+    grainy = with_grain(scan, if thickness > 1 { 6.0 } else { 0.0 }, 1)
+    expect (last_gray, flaws_in(grainy)) == (last_gray, [:streaked(axis)])
+  }
+}
+
+test "a sliver of blank paper still clears a printed line that stops short of it" {
+  (axis, length) = (each(Axis.all), each(129..=144))
+  scan = draw(axis, 128, length, (line, step) => if line == 40 and step < 128 { 30 } else { 225 })
+  expect flaws_in(scan) == []
+}
