@@ -22,7 +22,7 @@ None.
 ## Other rules
 - Statistics are stored rounded down, since the nearest 16-bit float could cross a threshold. A statistic that equals a threshold isn't below it.
 - A tile's spread is its standard deviation. Its direction is in degrees counterclockwise of level, from 0 to 180, and it has none unless more than four fifths of its edges' energy agrees.
-- The outermost tile of paper on each side isn't searched for streaks, since the paper's own edge looks like one. A partial tile doesn't count as paper for this if it's darker than the one before it, and would be backdrop if it were filled out with black. A printed line that runs to within a tile of both ends counts as a streak.
+- The outermost tile of paper on each side isn't searched for streaks, since the paper's own edge looks like one. A partial tile doesn't count as paper for this if it's darker than the one before it, and would be backdrop if it were filled out with black. At the end of a line, such a tile can't clear a streak. A printed line that runs to within a tile of both ends counts as a streak.
 - At least half of a streak's line has to be on the paper that's searched.
 - A change of gray between two lines of tiles is judged where both tiles are flat, by the whole parts of their means. It has to show in all such pairs, and they have to make up a quarter of the line. Both lines are listed.
 - A change of gray across one line of tiles is judged where the tiles before and after it are flat, and has to show in all such pairs. It's shading if, in any of them, it goes on into the next flat tile by a quarter as much. In a quarter of the line, the tile between has to be marked, or differ from one of the pair by twice `--flat`. Only that line is listed.

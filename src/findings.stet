@@ -282,6 +282,15 @@ fn JudgedCheck.is_fringe(self, axis: Axis, line: Int, step: Int) -> Bool {
     and @thresholds.is_backdrop_if_filled_out(gray, axis.thickness(@grid, place))
 }
 
+// A line can end in such a tile too. The paper's edge may leave it too dim to show a streak, so it
+// can't clear one.
+fn JudgedCheck.is_dim_end(self, axis: Axis, line: Int, step: Int) -> Bool {
+  (_, length) = axis.lines_in(@grid)
+  0 < step
+    and step == length - 1
+    and @is_fringe(if axis is :across { :down } else { :across }, step, line)
+}
+
 // Dirt on the sensor marks a line from one side of the scan to the other, while print stops at the
 // margins. So one tile of blank paper clears a line. Print hides a streak's direction where they
 // cross, so only a quarter of the tiles have to show that.
@@ -290,8 +299,11 @@ fn JudgedCheck.is_streak(self, axis: Axis, line: Int, interiors: [Interior]) -> 
   for step, interior in interiors {
     if not (interior.first < line < interior.last) { continue }
     tile = @at(axis.place(line, step))
-    if tile.is_flat and not tile.is_backdrop { return false }
     on_paper += 1
+    if tile.is_flat and not tile.is_backdrop {
+      if @is_dim_end(axis, line, step) { continue }
+      return false
+    }
 
     // A flat tile here is inside a streak that's thicker than a tile.
     if tile.standard_edge == axis.edge() or tile.is_flat { aligned += 1 }
@@ -316,7 +328,11 @@ fn JudgedCheck.is_seam(self, axis: Axis, line: Int, interiors: [Interior]) -> Bo
     on_paper += 1
     (tile, next) = (@at(axis.place(line, step)), @at(axis.place(line + 1, step)))
     if not (tile.is_flat and next.is_flat) { continue }
-    if not @thresholds.tells_apart(tile.gray, next.gray) { return false }
+    if not @thresholds.tells_apart(tile.gray, next.gray) {
+      if @is_dim_end(axis, line, step) or @is_dim_end(axis, line + 1, step) { continue }
+      return false
+    }
+
     changed += 1
   }
 
@@ -343,6 +359,7 @@ fn JudgedCheck.holds_side(self, axis: Axis, line: Int, interiors: [Interior]) ->
     if not @thresholds.tells_apart(before.gray, after.gray)
         or goes_on(before, after, @at(axis.place(line + 2, step)))
         or goes_on(after, before, @at(axis.place(line - 2, step))) {
+      if @is_dim_end(axis, line - 1, step) or @is_dim_end(axis, line + 1, step) { continue }
       return false
     }
 
