@@ -40,13 +40,13 @@ fn JudgedCheck.tiles_in_line(self, place: Place) -> Int {
 
   // The whole part is half a degree short, on average.
   slope = (F64(degrees) + 0.5).to_radians().tan()
+  start = @middle(place)
   var count = 0
   for step in -line_reach..line_reach + 1 {
     invariant 0 <= count <= step + line_reach
 
     (along, aside) = (F64(step * tile_size), F64(step * tile_size) * slope)
     (right, below) = if @lengthwise() is :across { (along, -aside) } else { (aside, along) }
-    start = @middle(place)
     other = @place_at(Point { x: start.x + right, y: start.y + below }) else continue
     if step != 0 and @tilt(other) is some(tilt) and (tilt - degrees).abs() <= line_tolerance {
       count += 1
