@@ -10,8 +10,8 @@ None.
 4. The running sums give each tile the statistics that it gets when it's computed by itself.
 5. A batch never passes while it has a check with a finding, or a file that was rejected.
 6. The tool never overwrites a scan, unless another program is writing that scan to the very name that `--save` or `--rescan` gives, at the time.
-7. Raising `--skew` never lets a torn check pass, and never changes which corners are reported. This stops at a tear that's hidden, as one may be by a light streak that crosses it away from the scan's edge. A turned check with such a tear can pass once `--skew` allows its turn.
-8. Turning a whole check never makes it torn, unless it's under 200 pixels long.
+7. Raising `--skew` never lets a torn check pass, and never changes which corners are reported. This stops at a tear that's hidden, as one may be by a light streak that crosses it away from the scan's edge, or by a long tear at the opposite corner. A turned check with such a tear can pass once `--skew` allows its turn.
+8. Turning a whole check never makes it torn, unless it's under 200 pixels long, or has a light streak near the scan's edge.
 9. A layout only adds findings. The four older kinds, and their tiles, are the same with it as without.
 10. A check with a blank or obscured field never passes, and `--skew` never changes the fields' findings.
 11. The list that `--rescan` writes names exactly the files that the report doesn't call usable.

@@ -1,4 +1,5 @@
 # Reviews
+Each is as it was written. Since then, bugs 1 to 5 have been fixed, and `--rescan` spares any file that isn't empty or plain text. Bugs 6 and 7 stay, as limits in README.md.
 
 ## 2027-01-07, at 4f4e4c1
 Two bugs, each of which passes a bad check. None was found in `--rescan`, `--save` or `review`.
