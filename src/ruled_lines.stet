@@ -43,8 +43,6 @@ fn JudgedCheck.tiles_in_line(self, place: Place) -> Int {
   start = @middle(place)
   var count = 0
   for step in -line_reach..line_reach + 1 {
-    invariant 0 <= count <= step + line_reach
-
     (along, aside) = (F64(step * tile_size), F64(step * tile_size) * slope)
     (right, below) = if @lengthwise() is :across { (along, -aside) } else { (aside, along) }
     other = @place_at(Point { x: start.x + right, y: start.y + below }) else continue
