@@ -5,9 +5,9 @@ import server/scenarios {
   write_file,
 }
 
-const default_heading = "thresholds: dark 110, backdrop 60, flat 10, skew 2"
+pub const default_heading = "thresholds: dark 110, backdrop 60, flat 10, skew 2"
 
-fn with_tool(scene: fn()) { scenarios.run(main, autostart: false, scene) }
+pub fn with_tool(scene: fn()) { scenarios.run(main, autostart: false, scene) }
 
 fn blank_scan() -> List<u8> {
   Scan { width: 40, height: 20, pixels: List.filled(800, u8(220)) }.encode()
@@ -326,7 +326,7 @@ test "saving replaces an earlier batch, but never a scan" with scenarios {
 }
 
 test "saving replaces an empty file, but no other that isn't a batch" with scenarios {
-  contents = each("C", "CKB", "CKS1", "CKB2 and more", "notes")
+  contents = each("C", "CKB", "CKS1", "CKB2 and more", "notes", "Monday\n")
   with_tool(() => {
     write_file("a", blank_scan())
     write_file("other", contents)
@@ -742,6 +742,30 @@ test "a list whose first name starts as a scan does is still replaced" with scen
     expect read_file("again.txt") == "{name}\n"
     expect run_command("scan good.scan --rescan again.txt").exit_code == 0
     expect read_file("again.txt") == ""
+  })
+}
+
+test "plain text that starts as a scan does is only replaced if it could be a list" with scenarios {
+  with_earlier_list(() => {
+    write_file("again.txt", "CKS1-0001.scan\n")
+    stdout = """
+      {default_heading}
+      dark.scan: unusable
+        too dark (2 tiles)
+          row 0: columns 0-1
+      0 usable, 1 unusable, 0 rejected
+
+      """
+    expect run_command("scan dark.scan --rescan again.txt")
+      == CommandResult { exit_code: 1, stdout }
+    expect read_file("again.txt") == "dark.scan\n"
+
+    contents = each("CKS1-0001.scan\tdone\n", "CKS1-0001.scan")
+    write_file("again.txt", contents)
+    stderr = "checkscan: \"again.txt\": it's a scan, so it won't be replaced\n"
+    expect run_command("scan dark.scan --rescan again.txt")
+      == CommandResult { exit_code: 2, stderr }
+    expect read_file("again.txt") == contents
   })
 }
 

@@ -1,7 +1,4 @@
-fn draw(width: Int, height: Int, gray: fn(Int, Int) -> Int) -> Scan {
-  pixels = List.filled_by(width * height, at => u8(gray(at % width, at / width)))
-  Scan { width, height, pixels }
-}
+import ./drawing { draw }
 
 fn tiles_of(scan: Scan) -> List<Statistics> { measure(scan).tiles }
 
