@@ -1,16 +1,14 @@
 import cli
-import cores
 import file_details
 import io
-import parallel
-import ./batches { Batch, Entry }
-import ./findings { JudgedCheck }
+import ./batches { Batch }
+import ./examining { review_entries }
 import ./halves { Amount, Half }
 import ./layouts { Layout }
 import ./report { Outcome }
 import ./samples { Sample }
-import ./scans { Scan }
-import ./statistics { MeasuredCheck }
+import ./scanning { scan_files }
+import ./scans
 import ./verdicts { Criteria, FieldRules, Thresholds }
 
 // The only way to replace a file is straight after `check_replaceable` or `check_list_replaceable`
@@ -137,155 +135,6 @@ Refusal is Shown {
   fn text(self) -> LogLine { "{@name}: {@reason}" }
 }
 
-fn read_scan(path: Path) -> Scan {
-  claim never uses files except [files.read]
-
-  // The pixels aren't read unless the header agrees with the file's length.
-  claim before read_pixels(_, header) { scans.parse_header returned header }
-  claim before read_pixels(_, _) {
-    every contents: List<u8> {
-      if io.holds(path.display(), contents) { scans.describes_file(contents, contents.size) }
-    }
-  }
-
-  // If nothing changes the file meanwhile, the scan is the one in it, and a good one isn't called
-  // bad.
-  claim every contents: List<u8> {
-    if succeeds and io.holds(path.display(), contents) { scans.is_file_of(contents, result) }
-  }
-
-  claim every contents: List<u8> {
-    if io.holds(path.display(), contents) and fails scans.BadScan(_) {
-      not scans.describes_file(contents, contents.size)
-    }
-  }
-
-  file = io.open(path)
-  file.fail_if_changed(() => {
-    start = file.read_exact(0, scans.header_size) else fail scans.BadScan.not_a_scan
-    read_pixels(file, scans.parse_header(start, file.size()))
-  })
-}
-
-fn read_pixels(file: io.File, header: scans.Header) -> Scan {
-  size = header.width * header.height
-  pixels = file.read_exact(scans.header_size, size) else fail file.error(:changed)
-  Scan { width: header.width, height: header.height, pixels }
-}
-
-fn judge_check(check: MeasuredCheck, thresholds: Thresholds) -> JudgedCheck {
-  JudgedCheck { grid: check.grid, thresholds, verdicts: verdicts.judge_all(check, thresholds) }
-}
-
-fn examine(check: MeasuredCheck, criteria: Criteria) -> Outcome {
-  judged = judge_check(check, criteria.thresholds)
-  rules = criteria.field_rules else return :examined(judged.findings())
-  writing = verdicts.find_writing(check, rules.ink)
-  :examined(judged.findings() + judged.field_findings(rules.layout, writing))
-}
-
-// Judges a file by its unrounded statistics. Also returns what to store, unless that isn't
-// wanted or the file couldn't be read.
-fn scan_file(file: cli.File, criteria: Criteria, is_saving: Bool) -> (Outcome, Entry?) {
-  // The outcome is that of the file's own scan, and it's rejected only if that couldn't be had.
-  claim before read_scan(path) { path == file.path() }
-  claim read_scan.calls.size == 1
-  claim (result.0 is :rejected(_)) == read_scan failed _
-  claim every read_scan(_) returned scan { result.0 == examine(statistics.measure(scan), criteria) }
-
-  // What's stored is that scan's statistics, and a review of it has the same outcome.
-  claim if is_saving { (result.1 is none) == read_scan failed io.Error(_) }
-  claim if result.1 is some(entry) {
-    entry.name == file.text() and review_entry(entry, criteria) == result.0
-  }
-
-  claim every read_scan(_) returned scan {
-    if result.1 is some(entry) {
-      entry.content == :measured(batches.store(statistics.measure(scan)))
-    }
-  }
-
-  name: Text = file.text()
-  scan = read_scan(file.path()) catch e {
-    return match e {
-      io.Error(error) => (:rejected("{error.reason}"), none)
-      scans.BadScan(problem) =>
-        (:rejected("{problem}"), Entry { name, content: :rejected("{problem}") })
-    }
-  }
-
-  check = statistics.measure(scan)
-  proof a_review_finds_what_a_scan_would(name, check, criteria)
-  entry = if is_saving { Entry { name, content: :measured(batches.store(check)) } } else { none }
-  (examine(check, criteria), entry)
-}
-
-// Returns each file's outcome, and the entries that there are to store.
-fn scan_files(
-  files: [cli.File],
-  criteria: Criteria,
-  is_saving: Bool,
-) -> (List<(Text, Outcome)>, List<Entry>) {
-  // Each file has its own outcome, under its own name and in its own place.
-  claim result.0.size == files.size
-  claim every index, file in files {
-    result.0[index].0 == file.text() and any scan_file(scanned, used, _) returned found {
-      scanned == file and used == criteria and found.0 == result.0[index].1
-    }
-  }
-
-  // Each has an entry too, unless one couldn't be read, and a review of it has the same outcome.
-  claim if is_saving {
-    (result.1.size == files.size) == read_scan never failed io.Error(_)
-  }
-
-  claim if result.1.size == files.size {
-    every index, entry in result.1 {
-      result.0[index].0 == entry.name
-        and result.0[index].1 == review_entry(entry, criteria)
-        and any scan_file(scanned, _, _) returned found {
-          scanned == files[index] and found.1 == entry
-        }
-    }
-  }
-
-  var outcomes = List<(Text, Outcome)>(), entries = List<Entry>()
-  results = cores.map(files, file => scan_file(file, criteria, is_saving))
-  prove every index, file in files {
-    any scan_file(scanned, used, _) returned found {
-      scanned == file and used == criteria and found == results[index]
-    }
-  }
-
-  prove every index, file in files {
-    if results[index].1 is some(entry) {
-      entry.name == file.text() and review_entry(entry, criteria) == results[index].0
-    }
-  }
-
-  prove if is_saving {
-    (every found in results { found.1 is not none }) == read_scan never failed io.Error(_)
-  }
-
-  spec all = results
-  for index, (outcome, entry) in take results {
-    invariant outcomes.size == index and entries.size <= index
-    invariant every i in 0..index {
-      outcomes[i].0 == files[i].text() and outcomes[i].1 == all[i].0
-    }
-
-    invariant (entries.size == index) == every i in 0..index { all[i].1 is not none }
-    invariant if entries.size == index {
-      every i in 0..index { all[i].1 == entries[i] }
-    }
-
-    outcomes.push((files[index].text(), outcome))
-    if entry is some(stored) { entries.push(stored) }
-  }
-
-  (outcomes, entries)
-}
-
 fn scan_batch(files: [cli.File], save: cli.File?, judging: Judging) -> u8 {
   // The report is of all the files, and its exit code is the command's.
   claim before print_report(outcomes, used, is_brief) {
@@ -306,7 +155,7 @@ fn scan_batch(files: [cli.File], save: cli.File?, judging: Judging) -> u8 {
   claim before save_batch(file, _) { save == file }
 
   // A batch that's asked for is saved, unless a file couldn't be read or the command fails.
-  claim if succeeds and save is some(target) and read_scan never failed io.Error(_) {
+  claim if succeeds and save is some(target) and scanning.read_scan never failed io.Error(_) {
     any save_batch(file, _) returned _ { file == target }
   }
 
@@ -578,88 +427,6 @@ fn review_batch(file: cli.File, batch: Batch, judging: Judging) -> u8 {
   outcomes = review_entries(batch.entries, criteria)
   write_list(outcomes, file, judging)
   print_report(outcomes, criteria, judging.brief)
-}
-
-fn review_entries(entries: [Entry], criteria: Criteria) -> List<(Text, Outcome)> {
-  claim result.size == entries.size
-  claim every index, entry in entries {
-    result[index].0 == entry.name and result[index].1 == review_entry(entry, criteria)
-  }
-
-  parallel.map(entries, entry => (entry.name, review_entry(entry, criteria)))
-}
-
-fn review_entry(entry: Entry, criteria: Criteria) -> Outcome {
-  // Any entry that decodes can be judged, whoever wrote it.
-  claim never panics
-  claim terminates
-
-  match entry.content {
-    :measured(stored) => examine(stored.load(), criteria)
-    :rejected(reason) => :rejected(reason)
-  }
-}
-
-pub proof fn a_review_finds_what_a_scan_would(
-  name: Text,
-  check: MeasuredCheck,
-  criteria: Criteria,
-) {
-  claim review_entry(Entry { name, content: :measured(batches.store(check)) }, criteria)
-    == examine(check, criteria)
-
-  batches.storing_keeps_every_verdict(check, criteria.thresholds)
-  if criteria.field_rules is some(rules) { batches.storing_keeps_all_writing(check, rules.ink) }
-}
-
-// So raising `--skew` never lets a torn check pass.
-pub proof fn skew_has_no_say_in_tears(check: MeasuredCheck, first: Criteria, second: Criteria) {
-  require Thresholds { ..first.thresholds, skew: second.thresholds.skew } == second.thresholds
-
-  claim examine(check, first) is :examined(found)
-    and examine(check, second) is :examined(others)
-    and findings.tears_in(found) == findings.tears_in(others)
-
-  skew_only_changes_edges(check, first.thresholds, second.thresholds)
-}
-
-pub proof fn a_layout_only_adds_findings(
-  check: MeasuredCheck,
-  thresholds: Thresholds,
-  rules: FieldRules,
-) {
-  claim examine(check, Criteria { thresholds, field_rules: none }) is :examined(older)
-    and examine(check, Criteria { thresholds, field_rules: rules }) is :examined(found)
-    and found == older + findings.about_fields(found)
-}
-
-pub proof fn skew_has_no_say_in_fields(check: MeasuredCheck, first: Criteria, second: Criteria) {
-  require Thresholds { ..first.thresholds, skew: second.thresholds.skew } == second.thresholds
-  require first.field_rules == second.field_rules
-
-  claim examine(check, first) is :examined(found)
-    and examine(check, second) is :examined(others)
-    and findings.about_fields(found) == findings.about_fields(others)
-
-  skew_only_changes_edges(check, first.thresholds, second.thresholds)
-}
-
-proof fn skew_only_changes_edges(check: MeasuredCheck, first: Thresholds, second: Thresholds) {
-  require Thresholds { ..first, skew: second.skew } == second
-
-  claim judge_check(check, first).without_skew() == judge_check(check, second).without_skew()
-}
-
-// Neither being too dark nor seeming upside down lets a blank or obscured field through.
-pub proof fn a_usable_check_has_readable_fields(
-  check: MeasuredCheck,
-  thresholds: Thresholds,
-  rules: FieldRules,
-) {
-  claim if report.is_usable(examine(check, Criteria { thresholds, field_rules: rules })) {
-    judge_check(check, thresholds)
-      .is_readable(rules.layout, verdicts.find_writing(check, rules.ink))
-  }
 }
 
 // Returns the exit code.
