@@ -3,137 +3,17 @@ import file_details
 import io
 import ./batches { Batch }
 import ./examining { review_entries }
-import ./halves { Amount, Half }
-import ./layouts { Layout }
+import ./command_line { Command, Judging }
+import ./refusals { Refusal }
 import ./report { Outcome }
-import ./samples { Sample }
 import ./scanning { scan_files }
 import ./scans
-import ./verdicts { Criteria, FieldRules, Thresholds }
+import ./verdicts { Criteria }
 
 // The only way to replace a file is straight after `check_replaceable` or `check_list_replaceable`
 // has passed it.
 claim never uses files except [files.read, io.save_new, save_batch, save_list]
 claim never uses save_list except [write_list]
-
-// Finds check scans that are too dark, streaked, skewed or torn, or whose fields can't be read.
-type Command =
-  | scan(files: Files, Saving, Judging)  // examine scans
-  | review(batch: cli.File, Judging)     // judge stored statistics, without the scans
-  | tiles(batch: cli.File, name: Text)   // print one check's stored statistics, as CSV
-  | sample(file: cli.File, Sample)       // draw a made-up check, as a new file
-
-type Files = List<cli.File> where it.size > 0
-
-data Saving {
-  save: cli.File?,  // store the tiles' statistics in this file
-}
-
-data Judging {
-  dark: Amount?,         // a tile with a mean below this is dark (110)
-  backdrop: Amount?,     // a tile with a mean below this has no paper in it (60)
-  flat: Amount?,         // a tile with a spread below this has nothing on it (10)
-  skew: verdicts.Tilt?,  // edges that are turned this many degrees are skewed (2)
-  layout: cli.File?,     // judge the fields that this file lists
-  ink: Amount?,          // a field's tile with a spread below this has no writing (15)
-  brief: Bool,           // leave out the tiles behind each finding
-  rescan: cli.File?,     // write the unusable and rejected files' names to this file
-}
-
-Command is cli.Cli
-Saving is cli.Cli
-Judging is cli.Cli
-
-// Snaps the thresholds that were given, and keeps the others.
-fn Judging.thresholds(self, others: Thresholds) -> Thresholds {
-  claim is_chosen(result.dark, @dark, others.dark)
-  claim is_chosen(result.backdrop, @backdrop, others.backdrop)
-  claim is_chosen(result.flat, @flat, others.flat)
-  claim result.skew
-    == if @skew is some(degrees) { verdicts.snap_tilt(degrees) } else { others.skew }
-
-  Thresholds {
-    dark: @dark.map(gray => halves.round_down(gray)) else others.dark,
-    backdrop: @backdrop.map(gray => halves.round_down(gray)) else others.backdrop,
-    flat: @flat.map(spread => halves.round_down(spread)) else others.flat,
-    skew: @skew.map(degrees => verdicts.snap_tilt(degrees)) else others.skew,
-  }
-}
-
-// Whether a threshold is the largest 16-bit float that isn't above what was given, or else the
-// other.
-spec fn is_chosen(threshold: Half, given: Amount?, other: Half) -> Bool {
-  amount = given else return threshold == other
-  every bits: Half { (bits <= threshold) == (halves.value(bits) <= amount) }
-}
-
-// Reads any layout that was given, and keeps whatever wasn't given.
-fn Judging.criteria(self, others: Criteria) -> Criteria {
-  claim if succeeds { result.thresholds == @thresholds(others.thresholds) }
-  claim if @layout is none and @ink is none {
-    succeeds and result.field_rules == others.field_rules
-  }
-
-  claim before read_layout(file) { @layout == file }
-  claim before choose_field_rules(layout, ink, kept) {
-    identical(ink, @ink)
-      and kept == others.field_rules
-      and if @layout is none {
-        layout is none
-      } else {
-        any read_layout(_) returned found { layout == found }
-      }
-  }
-
-  claim if succeeds { choose_field_rules returned result.field_rules }
-
-  layout = @layout.map(file => read_layout(file))
-  Criteria {
-    thresholds: @thresholds(others.thresholds),
-    field_rules: choose_field_rules(layout, @ink, others.field_rules),
-  }
-}
-
-fn choose_field_rules(layout: Layout?, ink: Amount?, others: FieldRules?) -> FieldRules? {
-  spec has_layout = layout is not none or others is not none
-  claim fails == (ink is not none and not has_layout)
-  claim if succeeds { (result is not none) == has_layout }
-  claim if succeeds and result is some(rules) {
-    rules.layout == (layout else others?.layout)
-      and is_chosen(rules.ink, ink, others?.ink else verdicts.default_ink)
-  }
-
-  chosen = layout else others?.layout else {
-    if ink is not none { fail InkWithoutLayout {} }
-    return none
-  }
-
-  other_ink = others?.ink else verdicts.default_ink
-  FieldRules { layout: chosen, ink: ink.map(spread => halves.round_down(spread)) else other_ink }
-}
-
-type InkWithoutLayout {}
-
-InkWithoutLayout is Shown {
-  fn text(self) -> LogLine { "--ink needs a layout, which --layout gives" }
-}
-
-fn read_layout(file: cli.File) -> Layout {
-  claim if succeeds {
-    any io.read(path, _) returned contents {
-      path == file.path() and layouts.parse(contents) returns layout and layout == result
-    }
-  }
-
-  contents = io.read(file.path())
-  layouts.parse(contents) catch problem { fail Refusal { name: file.text(), reason: "{problem}" } }
-}
-
-type Refusal { name: Text, reason: LogLine }
-
-Refusal is Shown {
-  fn text(self) -> LogLine { "{@name}: {@reason}" }
-}
 
 fn scan_batch(files: [cli.File], save: cli.File?, judging: Judging) -> u8 {
   // The report is of all the files, and its exit code is the command's.

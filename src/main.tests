@@ -4,6 +4,7 @@ import server/scenarios {
   CommandResult, check_all_or_nothing, check_concurrent, read_file, read_file_bytes, run_command,
   write_file,
 }
+import ./samples { Sample }
 import ./scans { Scan }
 
 pub const default_heading = "thresholds: dark 110, backdrop 60, flat 10, skew 2"
