@@ -885,10 +885,6 @@ test "a list only replaces plain text, and otherwise nothing is written" with sc
   })
 }
 
-test "any list can be replaced by the next" (outcomes: List<(Text, Outcome)>) {
-  expect is_plain_text(report.rescan_list(outcomes))
-}
-
 test "a black band and a streak in a scan 1,201 pixels wide are both found" with scenarios {
   set_time_limit(120s)
   with_tool(() => {

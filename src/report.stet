@@ -95,13 +95,6 @@ spec fn lines_to_rescan(outcomes: [(Text, Outcome)]) -> [u8] {
     .flat_map(named => printf.replace_control_chars(named.0).bytes + ['\n'])
 }
 
-// Whether `rescan_list` could have written this, allowing for an editor that ends lines in CR LF.
-pub fn is_rescan_list(contents: [u8]) -> Bool {
-  text = contents.utf8() else return false
-  (text.is_empty() or text.ends_with("\n"))
-    and text.lines().all(line => printf.replace_control_chars(line) == line)
-}
-
 fn title(flaw: Flaw) -> Text {
   match flaw {
     :too_dark => "too dark"

@@ -1,3 +1,5 @@
+import ./plain_text
+
 test "tiles are listed as ranges, and like rows are joined" {
   places = [(0, 0), (0, 1), (0, 3), (1, 0), (1, 1), (1, 3), (2, 5), (4, 5)]
   tiles = places.map(((row, column)) => Place { row, column })
@@ -58,11 +60,5 @@ test "the list has the names that the report doesn't call usable" (
   }
 
   expect rescan_list(outcomes) == expected
-  expect is_rescan_list(expected)
-}
-
-test "a list is whole lines of plain text" {
-  expect is_rescan_list(each("", "a\n", "CKS1\né b\n", "a\r\nb\r\n"))
-  expect not is_rescan_list(each("a", "a\nb", "a\u{0}\n", "a\rb\n"))
-  expect not is_rescan_list([255, '\n'])
+  expect plain_text.could_be_list(expected)
 }
