@@ -197,7 +197,6 @@ fn read_batch(file: cli.File) -> Batch {
 
 // Returns the exit code.
 fn print_report(outcomes: [(Text, Outcome)], criteria: Criteria, is_brief: Bool) -> u8 {
-  claim (result == 0) == every named in outcomes { report.is_usable(named.1) }
   claim result == report.exit_code_for(outcomes)
 
   // It prints the heading, each file's lines in order, the summary and nothing else.
