@@ -4,14 +4,12 @@
 part fields, outline, ruled_lines
 
 import ./layouts { Field, Layout, Name, Percent }
+import ./places { Axis, Place, Side }
 import ./tiling { Corner, Grid, tile_size }
 import ./verdicts { Edge, Thresholds, Verdict }
 
 pub data JudgedCheck { grid: Grid, thresholds: Thresholds, verdicts: List<Verdict> }
   where verdicts.size == grid.tile_count()
-
-// The way that a line of tiles runs.
-pub type Axis = across | down
 
 pub type Turn = counterclockwise | clockwise
 
@@ -23,13 +21,6 @@ pub type Flaw =
   | obscured(Name)
   | blank(Name)
   | upside_down
-
-// A tile's place in the grid, counted from 0 at the top left.
-pub data Place { row: Int, column: Int }
-
-spec fn Place.is_in(self, grid: Grid) -> Bool {
-  0 <= @row < grid.rows() and 0 <= @column < grid.columns()
-}
 
 // `tiles` are the ones behind the finding, in rows from the top left.
 pub data Finding { flaw: Flaw, tiles: List<Place> }
@@ -87,16 +78,6 @@ pub spec fn tears_in(findings: [Finding]) -> [Finding] {
 spec fn JudgedCheck.is_black_along(self, side: Side) -> Bool {
   side.axis.pixels_in(@grid).1 >= 24 and every place: Place {
     if place.is_in(@grid) and side.distance(@grid, place) < 24 { @at(place).is_backdrop }
-  }
-}
-
-// How many lines of pixels there are between this side and a tile.
-spec fn Side.distance(self, grid: Grid, place: Place) -> Int {
-  match self {
-    :top => tile_size * place.row
-    :bottom => max(grid.height - tile_size * (place.row + 1), 0)
-    :left => tile_size * place.column
-    :right => max(grid.width - tile_size * (place.column + 1), 0)
   }
 }
 
@@ -159,35 +140,6 @@ fn JudgedCheck.darkness(self) -> Finding? {
   if 2 * area >= @grid.width * @grid.height { Finding { flaw: :too_dark, tiles } } else { none }
 }
 
-// Returns how many lines of tiles run this way, and how long each is.
-fn Axis.lines_in(self, grid: Grid) -> (Int, Int) {
-  if self is :across { (grid.rows(), grid.columns()) } else { (grid.columns(), grid.rows()) }
-}
-
-// Returns how many pixels long the scan is this way, and how many the other way.
-fn Axis.pixels_in(self, grid: Grid) -> (Int, Int) {
-  if self is :across { (grid.width, grid.height) } else { (grid.height, grid.width) }
-}
-
-// The edge that runs this way.
-fn Axis.edge(self) -> Edge {
-  if self is :across { :level } else { :upright }
-}
-
-fn Axis.place(self, line: Int, step: Int) -> Place {
-  if self is :across {
-    Place { row: line, column: step }
-  } else {
-    Place { row: step, column: line }
-  }
-}
-
-// How many lines of pixels run this way through a tile.
-fn Axis.thickness(self, grid: Grid, place: Place) -> Int {
-  tile = grid.tile(place.column, place.row)
-  if self is :across { tile.height() } else { tile.width() }
-}
-
 fn JudgedCheck.streak_tiles(self, axis: Axis, counts_bands: Bool = true) -> List<Place> {
   claim every side: Side {
     if counts_bands and side.axis == axis and @is_black_along(side) { not result.is_empty() }
@@ -211,11 +163,11 @@ fn JudgedCheck.streak_tiles(self, axis: Axis, counts_bands: Bool = true) -> List
   prove every side: Side {
     if counts_bands and side.axis == axis and @is_black_along(side) {
       place = side.place(@grid, 0, 0)
-      place.is_in(@grid) and is_streaked[if axis is :across { place.row } else { place.column }]
+      place.is_in(@grid) and is_streaked[axis.line_of(place)]
     }
   }
 
-  @tiles_where(place => is_streaked[if axis is :across { place.row } else { place.column }])
+  @tiles_where(place => is_streaked[axis.line_of(place)])
 }
 
 // Backdrop that's this many pixels deep along a whole side is a band. It may only be a margin, but

@@ -54,32 +54,6 @@ fn Outline.percentages(self, point: Point) -> Point {
   Point { x: 100.0 * (x - @left) / (@right - @left), y: 100.0 * (y - @top) / (@bottom - @top) }
 }
 
-// One of the scan's four sides. `axis` is the way that it runs.
-table Side | axis: Axis | is_first: Bool {
-  top      | :across    | true
-  bottom   | :across    | false
-  left     | :down      | true
-  right    | :down      | false
-}
-
-// The tile that's this many in from the side, and this many along it.
-fn Side.place(self, grid: Grid, depth: Int, step: Int) -> Place {
-  (line_count, _) = @axis.lines_in(grid)
-  @axis.place(if @is_first { depth } else { line_count - 1 - depth }, step)
-}
-
-// The reverse of `place`.
-fn Side.depth_and_step(self, grid: Grid, place: Place) -> (Int, Int) {
-  (line_count, _) = @axis.lines_in(grid)
-  (line, step) = if @axis is :across {
-    (place.row, place.column)
-  } else {
-    (place.column, place.row)
-  }
-
-  (if @is_first { line } else { line_count - 1 - line }, step)
-}
-
 // A check that's turned fewer degrees than this is straight.
 const min_turn = 0.2
 

@@ -1,8 +1,9 @@
 // What a clerk reads, and the exit code that goes with it.
 
 import printf
-import ./findings { Finding, Flaw, Place }
+import ./findings { Finding, Flaw }
 import ./halves { value }
+import ./places { Place }
 import ./statistics { Statistics }
 import ./tiling { Grid }
 import ./verdicts { Criteria, Thresholds }

@@ -73,7 +73,7 @@ fn JudgedCheck.tilt(self, place: Place) -> Int? {
 fn JudgedCheck.span(self, tiles: [Place]) -> Int {
   proved require every place in tiles { place.is_in(@grid) }
 
-  steps = tiles.map(place => if @lengthwise() is :across { place.column } else { place.row })
+  steps = tiles.map(place => @lengthwise().step_of(place))
   (some(first), some(last)) = (steps.min(), steps.max()) else return 0
   last - first + 1
 }
