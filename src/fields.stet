@@ -29,8 +29,6 @@ pub spec fn about_fields(findings: [Finding]) -> [Finding] {
   findings.filter(finding => finding.is_about_fields())
 }
 
-pub spec fn JudgedCheck.is_too_dark(self) -> Bool { @without_skew().darkness() is not none }
-
 pub spec fn JudgedCheck.is_readable(self, layout: Layout, writing: [Bool]) -> Bool {
   require writing.size == @grid.tile_count()
 

@@ -3,9 +3,6 @@
 
 part of findings
 
-// A position in pixels, to the right and downward.
-data Point { x: F64, y: F64 }
-
 // A turn counterclockwise, about the scan's top left corner.
 data Rotation { sine: F64, cosine: F64 }
 

@@ -1,7 +1,28 @@
-// Finds the long, straight lines that run along a check: its ruled lines and the paper's own edges.
-// They're turned just as the paper is, while the strokes of handwriting lean their own way.
+// Finds a skewed check by the long, straight lines that run along it: its ruled lines and the
+// paper's own edges. They're turned just as the paper is, while the strokes of handwriting lean
+// their own way.
 
 part of findings
+
+// A check is skewed if most of its ruled lines' tiles are turned the same way, or most of its
+// straight edges if it shows no such lines. So that one stroke of a pen can't decide, those lines
+// have to span half of the check, or there have to be enough turned edges to.
+inline fn JudgedCheck.skew(self, printed: [Place]) -> Finding? {
+  straight = printed.filter(place => @at(place).edge != :no_edge)
+  ruled = @on_ruled_lines(straight)
+  deciding = if ruled.is_empty() { straight[..] } else { ruled[..] }
+  for turn in Turn.all {
+    turned: Edge = if turn is :clockwise { :clockwise } else { :counterclockwise }
+    tiles = straight.filter(place => @at(place).edge == turned)
+    votes = deciding.count(place => @at(place).edge == turned)
+    reach = max(tiles.size, @span(ruled.filter(place => @at(place).edge == turned)))
+    if 2 * votes > deciding.size and 2 * reach >= max(@grid.columns(), @grid.rows()) {
+      return Finding { flaw: :skewed(turn), tiles }
+    }
+  }
+
+  none
+}
 
 // The rest of a line is sought this many tiles each way. Writing may cover some of them.
 const line_reach = 16
