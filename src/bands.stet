@@ -14,6 +14,34 @@ spec fn JudgedCheck.is_black_along(self, side: Side) -> Bool {
   }
 }
 
+// The lines of tiles that run this way, from `start` up to `end`.
+data Band { axis: Axis, start: Int, end: Int }
+
+spec fn Band.has_a_line_in(self, grid: Grid) -> Bool {
+  0 <= @start < @end <= @axis.lines_in(grid).0
+}
+
+fn JudgedCheck.bands(self) -> List<Band> {
+  claim every side: Side {
+    if @is_black_along(side) {
+      any band in result { band.axis == side.axis and band.has_a_line_in(@grid) }
+    }
+  }
+
+  Side.all.filter_map(side => @band(side))
+}
+
+fn JudgedCheck.band(self, side: Side) -> Band? {
+  claim if @is_black_along(side) {
+    result is some(band) and band.axis == side.axis and band.has_a_line_in(@grid)
+  }
+
+  lines = @band_lines(side)
+  if lines == 0 { return none }
+  start = if side.is_first { 0 } else { side.axis.lines_in(@grid).0 - lines }
+  Band { axis: side.axis, start, end: start + lines }
+}
+
 // How many lines of tiles the band along this side has, or 0 if there's no band.
 fn JudgedCheck.band_lines(self, side: Side) -> Int {
   claim 0 <= result <= side.axis.lines_in(@grid).0

@@ -44,17 +44,17 @@ pub fn JudgedCheck.findings(self) -> List<Finding> {
 
   // In a check that's too dark, paper can't be told from the backdrop.
   tears = if darkness is none { standard.tears() } else { [] }
-  counts_bands = darkness is none and tears.is_empty()
+
+  // Darkness or a tear already explains any backdrop along a side.
+  bands = if darkness is none and tears.is_empty() { @bands() } else { [] }
   var in_streaks = Set<Place>()
   for index, axis in Axis.all {
     invariant tears_in(findings) == []
-    invariant every side: Side {
-      if counts_bands and Int(side.axis) < index and @is_black_along(side) {
-        not findings.is_empty()
-      }
+    invariant every band in bands {
+      if Int(band.axis) < index and band.has_a_line_in(@grid) { not findings.is_empty() }
     }
 
-    tiles = @streak_tiles(axis, counts_bands)
+    tiles = @streak_tiles(axis, bands)
     in_streaks.extend(tiles)
     if not tiles.is_empty() { findings.push(Finding { flaw: :streaked(axis), tiles }) }
   }

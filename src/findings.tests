@@ -57,6 +57,8 @@ fn flaws_at_size(width: Int, height: Int, picture: [Str]) -> List<Flaw> {
   JudgedCheck { ..check_from(picture), grid: Grid { width, height } }.flaws()
 }
 
+fn JudgedCheck.streaked_across(self) -> List<Place> { @streak_tiles(:across, @bands()) }
+
 fn flaws_in(scan: Scan, thresholds: Thresholds = verdicts.defaults) -> List<Flaw> {
   check = statistics.measure(scan)
   judged = verdicts.judge_all(check, thresholds)
@@ -120,12 +122,12 @@ test "print and the paper's own edge aren't streaks" {
   expect check_from([".....", "----.", "....."]).flaws() == []
   expect check_from([".....", "xxxx-", "....."]).flaws() == []
   expect check_from(["-----", ".....", "-----"]).flaws() == []
-  expect check_from(["#######", "-------", ".......", "......."]).streak_tiles(:across) == []
+  expect check_from(["#######", "-------", ".......", "......."]).streaked_across() == []
 }
 
 test "half of a streak's line has to be on paper" {
-  expect check_from(["###...", "###---", "###..."]).streak_tiles(:across).size == 6
-  expect check_from(["####...", "####---", "####..."]).streak_tiles(:across) == []
+  expect check_from(["###...", "###---", "###..."]).streaked_across().size == 6
+  expect check_from(["####...", "####---", "####..."]).streaked_across() == []
 }
 
 test "a quarter of a streak's tiles have to run along it" {
@@ -134,13 +136,13 @@ test "a quarter of a streak's tiles have to run along it" {
 }
 
 test "a streak is sought from the second tile of paper on each side" {
-  expect check_from(["###", "...", "---", "...", "###"]).streak_tiles(:across).size == 3
-  expect check_from(["###", "---", "...", "---", "###"]).streak_tiles(:across) == []
+  expect check_from(["###", "...", "---", "...", "###"]).streaked_across().size == 3
+  expect check_from(["###", "---", "...", "---", "###"]).streaked_across() == []
 }
 
 test "blank paper clears a line even if it's dark, but not at the paper's edge" {
   expect check_from([".....", "----d", "....."]).flaws() == []
-  expect check_from(["....#", "----.", "....."]).streak_tiles(:across).size == 5
+  expect check_from(["....#", "----.", "....."]).streaked_across().size == 5
 }
 
 test "a sample's streak is found on blank paper, through print and between two tiles" {
@@ -154,7 +156,7 @@ test "a wide streak is found when both of its sides fall between tiles" {
 
 test "a change of gray between two lines of tiles has both of them behind it" {
   tiles = List.filled_by(4, at => Place { row: 2 + at / 2, column: at % 2 })
-  expect check_from(["..", "..", "..", "dd", "dd", ".."]).streak_tiles(:across) == tiles
+  expect check_from(["..", "..", "..", "dd", "dd", ".."]).streaked_across() == tiles
 }
 
 test "a change of gray runs from side to side, and shows in a quarter of the tiles" {
@@ -164,8 +166,8 @@ test "a change of gray runs from side to side, and shows in a quarter of the til
 }
 
 test "half of a change of gray has to be on paper, and clear of its outermost tiles" {
-  expect check_from(["##..", "##..", "##dd", "##.."]).streak_tiles(:across).size == 8
-  expect check_from(["###..", "###..", "###dd", "###.."]).streak_tiles(:across) == []
+  expect check_from(["##..", "##..", "##dd", "##.."]).streaked_across().size == 8
+  expect check_from(["###..", "###..", "###dd", "###.."]).streaked_across() == []
   expect check_from(["dd", "..", "..", "..", "dd"]).flaws() == []
 }
 
@@ -697,7 +699,7 @@ test "gradual shading is no streak, even where it crosses a printed line" {
 
 test "a change of gray across a line of tiles has that line behind it" {
   tiles = List.filled_by(2, column => Place { row: 2, column })
-  expect check_from(["..", "..", "xx", "dd", "dd"]).streak_tiles(:across) == tiles
+  expect check_from(["..", "..", "xx", "dd", "dd"]).streaked_across() == tiles
 }
 
 test "a change across a line shows wherever both sides are flat, and in a quarter of it" {
