@@ -118,7 +118,7 @@ fn JudgedCheck.grays(self) -> Grays? {
   }
 }
 
-inline fn JudgedCheck.median_gray(self, is_wanted: fn(Verdict) -> Bool) -> u8? {
+fn JudgedCheck.median_gray(self, is_wanted: fn(Verdict) -> Bool) -> u8? {
   var counts = [0; 256], total = 0
   for tile in @verdicts {
     if not is_wanted(tile) { continue }

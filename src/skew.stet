@@ -7,7 +7,9 @@ part of findings
 // A check is skewed if most of its ruled lines' tiles are turned the same way, or most of its
 // straight edges if it shows no such lines. So that one stroke of a pen can't decide, those lines
 // have to span half of the check, or there have to be enough turned edges to.
-inline fn JudgedCheck.skew(self, printed: [Place]) -> Finding? {
+fn JudgedCheck.skew(self, printed: [Place]) -> Finding? {
+  proved require every place in printed { place.is_in(@grid) }
+
   straight = printed.filter(place => @at(place).edge != :no_edge)
   ruled = @on_ruled_lines(straight)
   deciding = if ruled.is_empty() { straight[..] } else { ruled[..] }

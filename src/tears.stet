@@ -88,17 +88,14 @@ data Gap { tiles: Int, pixels: Int }
 fn JudgedCheck.gap(self, corner: Corner) -> Gap {
   var tiles = 0, across = 0, down = 0
   while tiles < min(@grid.columns(), @grid.rows()) {
-    place = @mirrored(Place { row: tiles, column: tiles }, corner)
-    if not (@is_bare(place) or @is_speck(corner, tiles)) { break }
+    offset = Place { row: tiles, column: tiles }
+    place = @mirrored(offset, corner)
+    if not (@is_bare(place) or @is_cut_off(corner, offset)) { break }
     tile = @grid.tile(place.column, place.row)
     (tiles, across, down) = (tiles + 1, across + tile.width(), down + tile.height())
   }
 
   Gap { tiles, pixels: min(across, down) }
-}
-
-inline fn JudgedCheck.is_speck(self, corner: Corner, depth: Int) -> Bool {
-  @is_cut_off(corner, Place { row: depth, column: depth })
 }
 
 // A tile isn't part of the check if there's backdrop next to it on both of its inner sides. One
