@@ -17,4 +17,6 @@ fn JudgedCheck.darkness(self) -> Finding? {
   if 2 * area >= @grid.width * @grid.height { Finding { flaw: :too_dark, tiles } } else { none }
 }
 
+// Tears and fields aren't judged in such a check. Darkness is the same whatever the threshold for
+// skew, but going through `without_skew` saves proving that for them.
 pub spec fn JudgedCheck.is_too_dark(self) -> Bool { @without_skew().darkness() is not none }

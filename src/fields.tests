@@ -156,9 +156,9 @@ fn numbered_finding(flaw: Flaw, grid: Grid, indexes: [Int]) -> Finding {
 test "a straight check's fields get the plain rules' findings, at any size" (seed: u32) {
   var rng = random.new(seed)
   for _ in 0..20 {
-    // In a side of 100 or 200 pixels, many middles fall just on a field's side.
-    sides = [100, 200, 64 + rng.below(200)]
-    grid = Grid { width: sides[rng.below(3)], height: sides[rng.below(3)] }
+    // In a length of 100 or 200 pixels, many middles fall just on a field's side.
+    lengths = [100, 200, 64 + rng.below(200)]
+    grid = Grid { width: lengths[rng.below(3)], height: lengths[rng.below(3)] }
     var symbols = List.filled_by(grid.tile_count(), _ => ".-x"[rng.below(3)])
     symbols[rng.below(symbols.size)] = 'd'
     lines = List.filled_by(1 + rng.below(3), number => {

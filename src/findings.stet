@@ -1,5 +1,6 @@
-// A check's findings, from its tiles' verdicts. No statistic reaches this module, so a review that
-// gets the same verdicts gets the same findings.
+// A check's findings, with a part for each kind of flaw. They're worked out from its tiles'
+// verdicts, which hold only the whole parts of any statistics. So a review that gets the same
+// verdicts gets the same findings.
 
 part bands, darkness, fields, light_lines, outline, skew, streaks, tears
 
@@ -11,12 +12,12 @@ import ./verdicts { Edge, Thresholds, Verdict }
 pub data JudgedCheck { grid: Grid, thresholds: Thresholds, verdicts: List<Verdict> }
   where verdicts.size == grid.tile_count()
 
-pub type Turn = counterclockwise | clockwise
+pub type TurnDirection = counterclockwise | clockwise
 
 pub type Flaw =
   | too_dark
   | streaked(Axis)
-  | skewed(Turn)
+  | skewed(TurnDirection)
   | torn(Corner)
   | obscured(Name)
   | blank(Name)
@@ -29,8 +30,7 @@ pub fn JudgedCheck.findings(self) -> List<Finding> {
   // A panic here would cost the clerk the whole batch's report.
   claim never panics
   claim terminates
-  claim tears_in(result)
-    == if @without_skew().darkness() is none { @without_skew().tears() } else { [] }
+  claim tears_in(result) == if @is_too_dark() { [] } else { @without_skew().tears() }
   claim every finding in result { not finding.is_about_fields() }
   claim if @is_too_dark() { not result.is_empty() }
   claim every side: Side {
@@ -38,6 +38,9 @@ pub fn JudgedCheck.findings(self) -> List<Finding> {
   }
 
   var findings = List<Finding>()
+
+  // Darkness reads no edges, but it decides whether tears are judged. Working out both without the
+  // threshold for skew is what lets the proofs show that it has no say in them.
   standard = @without_skew()
   darkness = standard.darkness()
   if darkness is some(finding) { findings.push(finding) }

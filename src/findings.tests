@@ -798,7 +798,7 @@ test "writing at any lean and of any size leaves the skew to the ruled lines" (
 
   (width, height) = if is_fine { (900, 510) } else { (600, 340) }
   for turn in [0.0, 1.0, -1.0, 3.0, -3.0, F64(rng.between(4, 20)), -F64(rng.between(4, 20))] {
-    way: Turn = if turn > 0.0 { :counterclockwise } else { :clockwise }
+    way: TurnDirection = if turn > 0.0 { :counterclockwise } else { :clockwise }
     expected: List<Flaw> = if turn.abs() < 2.0 { [] } else { [:skewed(way)] }
     expect (turn, flaws_in(draw_writing(width, height, lines, F64(lean), turn, scale)))
       == (turn, expected)

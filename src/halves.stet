@@ -1,8 +1,8 @@
 // Amounts as 16-bit floats.
 //
 // Snapping a threshold to a 16-bit float isn't enough to keep its verdicts: 99.99 is below 100, but
-// its nearest 16-bit float is 100, which isn't. So amounts are rounded down, and the only question
-// asked of one is whether it's below a threshold. Rounding down can't change that answer.
+// its nearest 16-bit float is 100, which isn't. So amounts are rounded down, and all that's asked
+// of one is its whole part, and whether it's below a threshold. Rounding down changes neither.
 
 import half { F16 }
 

@@ -57,6 +57,12 @@ const min_turn = 0.2
 // It takes this many tiles each way to see how a check is turned.
 const min_turned_tiles = 5
 
+// The search for a check's turn halves its step in each round. The steps add up to nearly 48
+// degrees either way, and any rectangle is within 45 of straight. The last is under a twentieth of
+// a degree, which is a pixel over a personal check's length.
+const first_turn_step = 24.0
+const turn_rounds = 10
+
 // A straight check is taken to fill its scan.
 fn Outline.straight(grid: Grid) -> Outline {
   Outline {
@@ -79,8 +85,9 @@ fn JudgedCheck.outline(self) -> Outline? {
 
   // The area falls steadily toward the paper's own turn, so halving steps close in on that.
   borders = Side.all.map(side => @border(side, grays))
-  var degrees = 0.0, step = 24.0, smallest = enclose(borders, 0.0) else return straight
-  for _ in 0..10 {
+  var degrees = 0.0, step = first_turn_step
+  var smallest = enclose(borders, 0.0) else return straight
+  for _ in 0..turn_rounds {
     for tried in [degrees - step, degrees + step] {
       if enclose(borders, tried) is some(outline) and outline.area() < smallest.area() {
         (degrees, smallest) = (tried, outline)

@@ -100,7 +100,7 @@ fn title(flaw: Flaw) -> Text {
   match flaw {
     :too_dark => "too dark"
     :streaked(axis) => "streaked {axis.name}"
-    :skewed(turn) => "skewed {turn.name}"
+    :skewed(direction) => "skewed {direction.name}"
     :torn(corner) => "torn at the {corner.title}"
     :obscured(field) => "{field} is obscured"
     :blank(field) => "{field} is blank"
@@ -116,17 +116,17 @@ fn Span.label(self) -> Text {
 
 // Neighboring rows that have the same columns share a line.
 fn tile_lines(tiles: [Place]) -> List<Text> {
-  var bands = List<(Span, List<Span>)>()
+  var blocks = List<(Span, List<Span>)>()
   for in_row in tiles.chunks_by(place => place.row) {
     (row, columns) = (in_row[0].row, column_spans(in_row))
-    if edit bands.last() is some(band) and band.0.last == row - 1 and band.1 == columns {
-      band.0.last = row
+    if edit blocks.last() is some(block) and block.0.last == row - 1 and block.1 == columns {
+      block.0.last = row
     } else {
-      bands.push((Span { first: row, last: row }, columns))
+      blocks.push((Span { first: row, last: row }, columns))
     }
   }
 
-  bands.map(((rows, columns)) => "    {listed("row", [rows])}: {listed("column", columns)}")
+  blocks.map(((rows, columns)) => "    {listed("row", [rows])}: {listed("column", columns)}")
 }
 
 fn column_spans(in_row: [Place]) -> List<Span> {

@@ -8,7 +8,7 @@ import ./tiling { Corner }
 
 pub data Sample {
   paper: u8 = 225,          // the paper's gray level, from 0 to 255
-  turn: Turn = 0.0,         // turn the check this many degrees counterclockwise
+  turn: Degrees = 0.0,      // turn the check this many degrees counterclockwise
   streak: List<u16> = [],   // draw a streak along this line of pixels
   tear: List<Corner> = [],  // tear off this corner
   dpi: Resolution = 200,    // dots to the inch
@@ -18,7 +18,7 @@ pub Sample is cli.Cli {
   turn as "--turn DEGREES", streak as "--streak Y", tear as "--tear CORNER"
 }
 
-type Turn = F64 where -180.0 <= it <= 180.0
+type Degrees = F64 where -180.0 <= it <= 180.0
 
 // At the most, the check's diagonal still fits in a scan.
 type Resolution = Int where 1 <= it <= 9900

@@ -10,11 +10,13 @@ must not panic
 pub const magic = "CKS1"
 pub const header_size = 8
 
-pub type Side = Int where 1 <= it <= 65_535
+// A width or a height, in pixels.
+pub type Length = Int where 1 <= it <= 65_535
 
-pub data Scan { width: Side, height: Side, pixels: List<u8> } where pixels.size == width * height
+pub data Scan { width: Length, height: Length, pixels: List<u8> }
+  where pixels.size == width * height
 
-pub data Header { width: Side, height: Side }
+pub data Header { width: Length, height: Length }
 
 pub type BadScan = not_a_scan | no_pixels | wrong_length(promised: Size, actual: Size)
 
@@ -37,8 +39,8 @@ pub fn parse_header(start: [u8], file_size: Size) -> Header fails BadScan {
   }
 
   if start.size < header_size or not start.starts_with(magic) { fail :not_a_scan }
-  width = Side.of(start.load_le16(4)) else fail :no_pixels
-  height = Side.of(start.load_le16(6)) else fail :no_pixels
+  width = Length.of(start.load_le16(4)) else fail :no_pixels
+  height = Length.of(start.load_le16(6)) else fail :no_pixels
   promised = header_size + width * height
   if promised != file_size { fail :wrong_length(promised, file_size) }
   Header { width, height }

@@ -4,7 +4,7 @@ test "the format, worked by hand" {
   expect parse_header(scan.encode(), 11) == Header { width: 3, height: 1 }
 }
 
-test "a header is accepted at one length only" (width: Side, height: Side, surplus: i8) {
+test "a header is accepted at one length only" (width: Length, height: Length, surplus: i8) {
   header = concat(["CKS1", u16(width).le_bytes(), u16(height).le_bytes()])
   promised = 8 + width * height
   actual = max(promised + surplus, 8)

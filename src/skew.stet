@@ -13,13 +13,13 @@ fn JudgedCheck.skew(self, printed: [Place]) -> Finding? {
   straight = printed.filter(place => @at(place).edge != :no_edge)
   ruled = @on_ruled_lines(straight)
   deciding = if ruled.is_empty() { straight[..] } else { ruled[..] }
-  for turn in Turn.all {
-    turned: Edge = if turn is :clockwise { :clockwise } else { :counterclockwise }
+  for direction in TurnDirection.all {
+    turned: Edge = if direction is :clockwise { :clockwise } else { :counterclockwise }
     tiles = straight.filter(place => @at(place).edge == turned)
     votes = deciding.count(place => @at(place).edge == turned)
     reach = max(tiles.size, @span(ruled.filter(place => @at(place).edge == turned)))
     if 2 * votes > deciding.size and 2 * reach >= max(@grid.columns(), @grid.rows()) {
-      return Finding { flaw: :skewed(turn), tiles }
+      return Finding { flaw: :skewed(direction), tiles }
     }
   }
 

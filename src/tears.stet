@@ -98,7 +98,7 @@ fn JudgedCheck.gap(self, corner: Corner) -> Gap {
   Gap { tiles, pixels: min(across, down) }
 }
 
-// A tile isn't part of the check if there's backdrop next to it on both of its inner sides. One
+// A light tile is only a speck if there's backdrop next to it on both of its inner sides. One
 // pixel of dust can be enough to lighten a partial tile. `offset` is counted from the corner.
 fn JudgedCheck.is_cut_off(self, corner: Corner, offset: Place) -> Bool {
   proved require offset.is_in(@grid)

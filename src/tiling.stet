@@ -1,12 +1,12 @@
 // Divides an image into square tiles. Those at the right and the bottom may be partial.
 
-import ./scans { Side }
+import ./scans { Length }
 
 // At 200 dots to the inch, a tile is 2 mm across.
 pub const tile_size = 16
 
 // An image's size in pixels. Its tiles are numbered in rows from the top left.
-pub data Grid { width: Side, height: Side }
+pub data Grid { width: Length, height: Length }
 
 // The pixels whose x is in left..right and whose y is in top..bottom.
 pub data Tile { left: u16, right: u16, top: u16, bottom: u16 }

@@ -1,4 +1,6 @@
-// What a tile's statistics say about it. This is the only module that compares them with anything.
+// What a tile's statistics say about it. Only this module compares anything with a threshold. The
+// findings also compare tiles with each other, but only by the whole grays and directions that a
+// verdict holds, which storing doesn't change.
 
 import ./halves { Amount, Half, is_below, round_down }
 import ./layouts { Layout }
