@@ -1,4 +1,5 @@
 import random
+import ./examining { judge_check }
 import ./layouts
 import ./samples { Sample }
 import ./scans { Scan }
@@ -18,12 +19,8 @@ table statistics_for(symbol: u8) -> Statistics {
 }
 
 fn judge_fields(check: MeasuredCheck, layout: Str) -> List<Finding> {
-  thresholds = verdicts.defaults
-  JudgedCheck {
-    grid: check.grid,
-    thresholds,
-    verdicts: verdicts.judge_all(check, thresholds),
-  }.field_findings(layouts.parse(layout), verdicts.find_writing(check, verdicts.default_ink))
+  writing = verdicts.find_writing(check, verdicts.default_ink)
+  judge_check(check, verdicts.defaults).field_findings(layouts.parse(layout), writing)
 }
 
 // The picture has a character for each tile.
@@ -220,13 +217,7 @@ test "an amount that's blacked out is found at any turn" {
 
 // How many pixels out the fields could be, at the worst of a sample's corners.
 fn misplacement(scan: Scan, sample: Sample) -> F64 {
-  (check, thresholds) = (statistics.measure(scan), verdicts.defaults)
-  paper = JudgedCheck {
-    grid: check.grid,
-    thresholds,
-    verdicts: verdicts.judge_all(check, thresholds),
-  }.field_outline()
-
+  paper = judge_check(statistics.measure(scan), verdicts.defaults).field_outline()
   var worst = 0.0
   for corner in Corner.all {
     point = paper.point(corner, 0.0, 0.0)

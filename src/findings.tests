@@ -1,5 +1,7 @@
 import math { pi, tau }
 import random
+import ./drawing { draw, draw_along }
+import ./examining { judge_check }
 import ./samples { Sample }
 import ./scans { Scan }
 import ./statistics
@@ -60,9 +62,7 @@ fn flaws_at_size(width: Int, height: Int, picture: [Str]) -> List<Flaw> {
 fn JudgedCheck.streaked_across(self) -> List<Place> { @streak_tiles(:across, @bands()) }
 
 fn flaws_in(scan: Scan, thresholds: Thresholds = verdicts.defaults) -> List<Flaw> {
-  check = statistics.measure(scan)
-  judged = verdicts.judge_all(check, thresholds)
-  JudgedCheck { grid: check.grid, thresholds, verdicts: judged }.flaws()
+  judge_check(statistics.measure(scan), thresholds).flaws()
 }
 
 fn torn_corners(scan: Scan, thresholds: Thresholds = verdicts.defaults) -> List<Corner> {
@@ -70,17 +70,6 @@ fn torn_corners(scan: Scan, thresholds: Thresholds = verdicts.defaults) -> List<
 }
 
 fn flaws_of(sample: Sample) -> List<Flaw> { flaws_in(sample.draw()) }
-
-// Draws a scan along an axis. `gray` is given the line of pixels, and how far along it a pixel is.
-fn draw(axis: Axis, lines: Int, length: Int, gray: fn(Int, Int) -> Int) -> Scan {
-  (width, height) = if axis is :across { (length, lines) } else { (lines, length) }
-  pixels = List.filled_by(width * height, at => {
-    (x, y) = (at % width, at / width)
-    u8(if axis is :across { gray(y, x) } else { gray(x, y) })
-  })
-
-  Scan { width, height, pixels }
-}
 
 test "a clean sample has no findings" { expect flaws_of(Sample { dpi: 100 }) == [] }
 
@@ -174,7 +163,8 @@ test "half of a change of gray has to be on paper, and clear of its outermost ti
 test "a change of gray counts between tiles just when it would in the middle of one" {
   start = each(32, 40)
   (gray, is_found) = each((205, true), (206, false))
-  scan = draw(:across, 96, 16, (line, _) => if start <= line < start + 16 { gray } else { 225 })
+  scan =
+    draw_along(:across, 96, 16, (line, _) => if start <= line < start + 16 { gray } else { 225 })
   expect flaws_in(scan).has(:streaked(:across)) == is_found
 }
 
@@ -183,7 +173,7 @@ test "a streak is found wherever it lies, however wide it is, and whether it's d
   (paper, streak) = each((225, 0), (225, 90), (225, 180), (150, 195))
   for first in 16..=32 {
     for thickness in 1..=33 {
-      scan = draw(axis, 144, 20, (line, _) => {
+      scan = draw_along(axis, 144, 20, (line, _) => {
         if first <= line < first + thickness { streak } else { paper }
       })
 
@@ -194,7 +184,7 @@ test "a streak is found wherever it lies, however wide it is, and whether it's d
 
 test "a soft edge isn't a streak when the last tile is one pixel thick" {
   grays = List.filled(63, 225) + [180, 75]
-  expect flaws_in(draw(:across, 65, 32, (line, _) => grays[line])) == []
+  expect flaws_in(draw_along(:across, 65, 32, (line, _) => grays[line])) == []
 }
 
 // The gray at this depth in a scan, whose paper begins after a margin and fades in over some
@@ -207,7 +197,7 @@ test "the paper's edge is never a streak, whatever the scan's size, margin and s
   (axis, paper, fade) = (each(Axis.all), each(150, 225, 255), each(0..=4))
   for lines in 113..=128 {
     for margin in 0..=17 {
-      scan = draw(axis, lines, 16, (line, _) => {
+      scan = draw_along(axis, lines, 16, (line, _) => {
         soft_edge(min(line, lines - 1 - line), margin, fade, paper)
       })
 
@@ -218,14 +208,20 @@ test "the paper's edge is never a streak, whatever the scan's size, margin and s
 
 test "a darker partial tile is the outermost one if it has a whole tile's share of paper" {
   (gray, is_searched) = each((120, true), (119, false))
-  scan =
-    draw(:across, 72, 32, (line, _) => if line == 56 { 90 } else if line < 64 { 225 } else { gray })
+  scan = draw_along(:across, 72, 32, (line, _) => if line == 56 {
+    90
+  } else if line < 64 {
+    225
+  } else {
+    gray
+  })
+
   expect flaws_in(scan).has(:streaked(:across)) == is_searched
 }
 
 test "a streak is found in the last whole tile, beside a sliver of sharp paper" {
   (axis, lines) = (each(Axis.all), each(65..=80))
-  scan = draw(axis, lines, 32, (line, _) => if line == 56 { 90 } else { 225 })
+  scan = draw_along(axis, lines, 32, (line, _) => if line == 56 { 90 } else { 225 })
   expect flaws_in(scan) == [:streaked(axis)]
 }
 
@@ -312,6 +308,11 @@ test "each of a sample's corners can be torn" {
   expect flaws_of(Sample { tear: [corner], dpi: 100 }) == [:torn(corner)]
 }
 
+// How far across and down a pixel is from this corner of a scan.
+fn from_corner(corner: Corner, width: Int, height: Int, x: Int, y: Int) -> (Int, Int) {
+  (if corner.is_left { x } else { width - 1 - x }, if corner.is_top { y } else { height - 1 - y })
+}
+
 // The corners whose bits are set in the number.
 fn corners_of(bits: Int) -> List<Corner> {
   Corner.all.filter(corner => ((bits >> Int(corner)) & 1) == 1)
@@ -344,8 +345,8 @@ fn draw_sheet(turn: F64, margin: Int, is_dark: fn(Corner, F64, F64) -> Bool) -> 
   (sine, cosine) = (turn.to_radians().sin(), turn.to_radians().cos())
   width = (800.0 * cosine + 320.0 * sine.abs()).round().to_int_clamped() + 2 * margin
   height = (800.0 * sine.abs() + 320.0 * cosine).round().to_int_clamped() + 2 * margin
-  draw(:across, height, width, (line, step) => {
-    (right, below) = (F64(2 * step + 1 - width) / 2.0, F64(2 * line + 1 - height) / 2.0)
+  draw(width, height, (column, row) => {
+    (right, below) = (F64(2 * column + 1 - width) / 2.0, F64(2 * row + 1 - height) / 2.0)
     (x, y) = (right * cosine - below * sine, right * sine + below * cosine)
     (across, down) = (400.0 - x.abs(), 160.0 - y.abs())
     corner = Corner.all[(if x < 0.0 { 0 } else { 1 }) + (if y < 0.0 { 0 } else { 2 })]
@@ -406,9 +407,8 @@ test "a speck doesn't hide a tear, in any corner and whatever the last tile's si
   (corner, partial, speck_size) = (each(Corner.all), each(1, 2, 5, 16), each(1, 3))
   (width, height) = (400 + partial, 160 + partial)
   for speck in [0, 1, 2, 15] {
-    scan = draw(:across, height, width, (y, x) => {
-      across = if corner.is_left { x } else { width - 1 - x }
-      down = if corner.is_top { y } else { height - 1 - y }
+    scan = draw(width, height, (x, y) => {
+      (across, down) = from_corner(corner, width, height, x, y)
       is_speck = speck <= min(across, down) and max(across, down) < speck + speck_size
       if is_speck { 255 } else if across + down < 96 { 15 } else { 225 }
     })
@@ -480,10 +480,9 @@ test "a light line neither hides a tear nor makes one, on any side and at any si
   (side, partial, gray) = (each(Side.all), each(1, 3, 7, 8, 16), each(u8(130), 255))
   (width, height) = (400 + partial, 160 + partial)
   torn = corners_of(each(0b1001, 0b0110))
-  scan = draw(:across, height, width, (y, x) => {
+  scan = draw(width, height, (x, y) => {
     is_missing = torn.any(corner => {
-      across = if corner.is_left { x } else { width - 1 - x }
-      down = if corner.is_top { y } else { height - 1 - y }
+      (across, down) = from_corner(corner, width, height, x, y)
       across + down < 80
     })
 
@@ -511,9 +510,8 @@ test "a light line neither hides a turned sample's tear nor makes one" (
 test "under a light line, a tear is still measured from the corner" {
   (side, corner) = (each(Side.all), each(Corner.all))
   (depth, is_torn) = each((32, false), (48, true))
-  scan = draw(:across, 128, 1200, (y, x) => {
-    across = if corner.is_left { x } else { 1199 - x }
-    down = if corner.is_top { y } else { 127 - y }
+  scan = draw(1200, 128, (x, y) => {
+    (across, down) = from_corner(corner, 1200, 128, x, y)
     if max(across, down) < depth { 15 } else { 225 }
   })
 
@@ -533,7 +531,7 @@ test "under a light line, a turned check's tear is still measured to within 12 p
 
 test "a light line and a speck together don't hide a tear" {
   (left, top) = (each(0, 16, 32), each(0, 16, 32))
-  scan = draw(:across, 128, 1200, (y, x) => {
+  scan = draw(1200, 128, (x, y) => {
     is_speck = left + 8 <= x < left + 16 and top + 8 <= y < top + 16
     if is_speck { 255 } else if x + y < 120 { 15 } else { 225 }
   })
@@ -559,7 +557,7 @@ test "in a straight check, two pixels of paper between print and the edge are en
 
 test "a whole tile of paper isn't taken for a light line, however dim it is" {
   paper = each(120, 225)
-  scan = draw(:across, 128, 128, (y, x) => if 16 <= y < 64 and x < 48 { 15 } else { paper })
+  scan = draw(128, 128, (x, y) => if 16 <= y < 64 and x < 48 { 15 } else { paper })
   expect torn_corners(scan) == []
 }
 
@@ -593,7 +591,7 @@ test "a slightly turned sample whose last 22 mm are black is streaked" {
 
 test "a straight business check whose code line is black is streaked" {
   sample = Sample {}.draw()
-  scan = draw(:across, 700, 1700, (y, x) => {
+  scan = draw(1700, 700, (x, y) => {
     if y >= 150 and x < 1200 { sample.pixels[(y - 150) * 1200 + x] } else { 225 }
   })
 
@@ -627,7 +625,7 @@ test "a band's tiles join those of other streaks, up to the first line that isn'
 test "a band is measured in pixels, from its own side" {
   (side, partial) = (each(Side.all), each(1, 7, 8, 16))
   least = if side.is_first { 32 } else if partial < 8 { partial + 32 } else { partial + 16 }
-  paper = draw(side.axis, 160 + partial, 1400, (_, _) => 225)
+  paper = draw_along(side.axis, 160 + partial, 1400, (_, _) => 225)
   expect flaws_in(with_line(paper, side, least, 10)) == [:streaked(side.axis)]
   expect flaws_in(with_line(paper, side, least - 8, 10)) == []
 }
@@ -668,7 +666,7 @@ test "a wide streak is found at any strength and in any grain, wherever it falls
 ) {
   streak = if is_light { 190 + strength } else { 190 - strength }
   for first in 0..48 {
-    scan = draw(axis, 160, 128, (line, _) => if first <= line < first + thickness {
+    scan = draw_along(axis, 160, 128, (line, _) => if first <= line < first + thickness {
       streak
     } else {
       190
@@ -682,7 +680,7 @@ test "gradual shading is no streak, even where it crosses a printed line" {
   (axis, per_tile, grain) = (each(Axis.all), each(3, 10, 14, 17), each(0.0, 6.0))
   (tiles, is_rising) = (each(3, 6), each(false, true))
   for start in 16..96 by 3 {
-    scan = draw(axis, 224, 128, (line, step) => {
+    scan = draw_along(axis, 224, 128, (line, step) => {
       shade = per_tile * (line - start).clamp(0, 16 * tiles) / 16
       if 87 <= line < 89 and 24 <= step < 104 {
         30
@@ -739,7 +737,7 @@ fn draw_writing(
     }
   }
 
-  var scan = draw(:across, height, width, (_, _) => 126)
+  var scan = draw(width, height, (_, _) => 126)
   (rotation, middle) = (Rotation(turn), Point { x: F64(width) / 2.0, y: F64(height) / 2.0 })
   for (point, radius) in strokes {
     at = rotation.apply(Point { x: scale * point.x - middle.x, y: scale * point.y - middle.y })
@@ -821,7 +819,7 @@ test "a turned line that's mostly written over counts if it spans half of the ch
 test "a check that's on its side is judged by its ruled lines too" {
   (turn, expected) = each((0.0, List<Flaw>()), (3.0, [:skewed(:counterclockwise)]))
   level = draw_writing(624, 288, three_lines(), lean: 25.0, turn)
-  sideways = draw(:down, 288, 624, (y, x) => level.pixels[y * 624 + 623 - x])
+  sideways = draw(288, 624, (x, y) => level.pixels[x * 624 + 623 - y])
   expect flaws_in(sideways) == expected
 }
 
@@ -831,7 +829,7 @@ test "a streak is found however long the scan is that way, and however dim its l
   // A thin streak, a wide one whose sides fall between tiles, and one whose sides fall inside them.
   (first, thickness, percent) = each((40, 1, 70), (48, 32, 85), (43, 32, 85))
   for last_gray in [65, 90, 120, 200] {
-    scan = draw(axis, 128, length, (line, step) => {
+    scan = draw_along(axis, 128, length, (line, step) => {
       gray = last_gray + (225 - last_gray) * min(length - 1 - step, fade) / fade
       if first <= line < first + thickness { gray * percent / 100 } else { gray }
     })
@@ -844,6 +842,7 @@ test "a streak is found however long the scan is that way, and however dim its l
 
 test "a sliver of blank paper still clears a printed line that stops short of it" {
   (axis, length) = (each(Axis.all), each(129..=144))
-  scan = draw(axis, 128, length, (line, step) => if line == 40 and step < 128 { 30 } else { 225 })
+  scan =
+    draw_along(axis, 128, length, (line, step) => if line == 40 and step < 128 { 30 } else { 225 })
   expect flaws_in(scan) == []
 }

@@ -11,15 +11,33 @@ pub const default_heading = "thresholds: dark 110, backdrop 60, flat 10, skew 2"
 
 pub fn with_tool(scene: fn()) { scenarios.run(main, autostart: false, scene) }
 
-fn blank_scan() -> List<u8> {
-  Scan { width: 40, height: 20, pixels: List.filled(800, u8(220)) }.encode()
+pub fn gray_scan(gray: u8, width: Int = 32, height: Int = 16) -> List<u8> {
+  Scan { width, height, pixels: List.filled(width * height, gray) }.encode()
+}
+
+// Its last row and column of tiles are partial.
+pub const blank_scan: List<u8> = gray_scan(220, 40, 20)
+
+// good.scan and blank.scan are usable, and monday.stats is a batch of the first. again.txt has an
+// earlier list.
+pub fn with_earlier_files(scene: fn()) {
+  with_tool(() => {
+    write_file("good.scan", gray_scan('x'))
+    write_file("blank.scan", blank_scan)
+    write_file("dark.scan", gray_scan('#'))
+    write_file("junk.scan", "not a scan\n")
+    write_file("signed.layout", "signature 0 0 100 100 5\n")
+    write_file("again.txt", "yesterday.scan\n")
+    expect run_command("scan good.scan --save monday.stats").exit_code == 0
+    scene()
+  })
 }
 
 test "a file whose header disagrees with its length is rejected" with scenarios {
   with_tool(() => {
-    write_file("whole", blank_scan())
-    write_file("short", blank_scan()[..807])
-    write_file("long", blank_scan() + [0])
+    write_file("whole", blank_scan)
+    write_file("short", blank_scan[..807])
+    write_file("long", blank_scan + [0])
     expected = """
       {default_heading}
       short: rejected: its header calls for 808 bytes, but the file has 807
@@ -58,7 +76,7 @@ test "a sample never overwrites a file" with scenarios {
 
 test "a threshold is snapped, and a finding comes with its tiles" with scenarios {
   with_tool(() => {
-    write_file("a", blank_scan())
+    write_file("a", blank_scan)
     expect run_command("scan a --dark 220.1").exit_code == 0
     expected = """
       thresholds: dark 220.125, backdrop 60, flat 10, skew 1.25
@@ -76,14 +94,14 @@ test "a threshold is snapped, and a finding comes with its tiles" with scenarios
 test "a threshold that's out of range is refused" with scenarios {
   option = each("--dark 256", "--flat=-1", "--dark NaN", "--skew 45", "--skew 0")
   with_tool(() => {
-    write_file("a", blank_scan())
+    write_file("a", blank_scan)
     expect run_command("scan a {option}") is CommandResult { exit_code: 2, stdout: "", .. }
   })
 }
 
 test "a file that can't be read is rejected, and the rest are examined" with scenarios {
   with_tool(() => {
-    write_file("a", blank_scan())
+    write_file("a", blank_scan)
     write_file("empty", "")
     expected = """
       {default_heading}
@@ -103,8 +121,8 @@ test "a review prints what the scan did, with its thresholds or with others" wit
       "flawed",
       Sample { turn: 3.0, streak: [70], tear: [:top_left], dpi: 60 }.draw().encode(),
     )
-    write_file("short", blank_scan()[..100])
-    write_file("blank", blank_scan())
+    write_file("short", blank_scan[..100])
+    write_file("blank", blank_scan)
     scanned = run_command("scan flawed short blank --flat 8.3 --save batch")
     expect scanned.exit_code == 2 and scanned.stdout.contains("skewed")
     expect run_command("review batch") == scanned
@@ -124,7 +142,7 @@ test "a review keeps each of the scan's thresholds that it isn't given" with sce
     (" --skew 7", "dark 100, backdrop 50, flat 8, skew 7"),
   )
   with_tool(() => {
-    write_file("a", blank_scan())
+    write_file("a", blank_scan)
     scanned = run_command("scan a --dark 100 --backdrop 50 --flat 8 --skew 3 --save batch")
     expect scanned.stdout.lines()[0] == "thresholds: dark 100, backdrop 50, flat 8, skew 3"
     expect run_command("review batch{option}").stdout.lines()[0] == "thresholds: {changed}"
@@ -285,7 +303,7 @@ test "every file of a large batch is reported and saved, in the order given" wit
     var names = "", stdout = "{default_heading}\n"
     for number in reverse 0..count {
       (contents, lines) = match number % 3 {
-        0 => (blank_scan(), "usable")
+        0 => (blank_scan, "usable")
         1 => (Scan { width: 1, height: 1, pixels: [0] }.encode(), "unusable\n  too dark (1 tile)")
         else => (List<u8>(), "rejected: it doesn't start with a scan's header")
       }
@@ -314,12 +332,12 @@ test "a mean that's just under a threshold is still under it in a review" with s
 
 test "saving replaces an earlier batch, but never a scan" with scenarios {
   with_tool(() => {
-    write_file("a", blank_scan())
-    write_file("b", blank_scan())
+    write_file("a", blank_scan)
+    write_file("b", blank_scan)
     stderr = "checkscan: \"a\": it isn't a file of stored statistics, so it won't be replaced\n"
     expect run_command("scan --save a b") == CommandResult { exit_code: 2, stderr }
     expect run_command("scan --save a a") == CommandResult { exit_code: 2, stderr }
-    expect read_file_bytes("a") == blank_scan()
+    expect read_file_bytes("a") == blank_scan
 
     expect run_command("scan a --save batch").exit_code == 0
     scanned = run_command("scan b --save batch")
@@ -330,7 +348,7 @@ test "saving replaces an earlier batch, but never a scan" with scenarios {
 test "saving replaces an empty file, but no other that isn't a batch" with scenarios {
   contents = each("C", "CKB", "CKS1", "CKB2 and more", "notes", "Monday\n")
   with_tool(() => {
-    write_file("a", blank_scan())
+    write_file("a", blank_scan)
     write_file("other", contents)
     stderr = "checkscan: \"other\": it isn't a file of stored statistics, so it won't be replaced\n"
     expect run_command("scan a --save other") == CommandResult { exit_code: 2, stderr }
@@ -344,46 +362,44 @@ test "saving replaces an empty file, but no other that isn't a batch" with scena
 
 test "a review refuses what isn't a batch" with scenarios {
   with_tool(() => {
-    write_file("a", blank_scan())
+    write_file("a", blank_scan)
     stderr = "checkscan: \"a\": it isn't a file of stored statistics\n"
     expect run_command("review a") == CommandResult { exit_code: 2, stderr }
   })
 }
 
-fn with_saved_batch(scene: fn()) {
-  with_tool(() => {
-    write_file("a", blank_scan())
-    write_file("b", blank_scan())
-    expect run_command("scan a --save batch").exit_code == 0
-    scene()
-  })
-}
-
 test "a file that can't be read leaves the earlier batch alone" with scenarios {
-  with_saved_batch(() => {
-    earlier = read_file_bytes("batch")
-    scanned = run_command("scan b missing --save batch")
-    expect scanned.exit_code == 2 and scanned.stdout == run_command("scan b missing").stdout
+  with_earlier_files(() => {
+    earlier = read_file_bytes("monday.stats")
+    scanned = run_command("scan blank.scan missing --save monday.stats")
+    expect scanned.exit_code == 2
+      and scanned.stdout == run_command("scan blank.scan missing").stdout
     expect scanned.stderr == "checkscan: nothing was saved, since a file couldn't be read\n"
-    expect read_file_bytes("batch") == earlier
+    expect read_file_bytes("monday.stats") == earlier
   })
 }
 
 test "whatever fails, the saved batch is the old one or the new one" with scenarios {
-  with_saved_batch(() => check_all_or_nothing("scan b --save batch", reads: ["review batch"]))
+  with_earlier_files(() => {
+    check_all_or_nothing("scan blank.scan --save monday.stats", reads: ["review monday.stats"])
+  })
 }
 
 test "two commands at once act as if one ran after the other" with scenarios {
-  other = each("scan a b --save batch", "review batch")
-  with_saved_batch(() => check_concurrent("scan b --save batch", other))
+  other = each("scan good.scan blank.scan --save monday.stats", "review monday.stats")
+  with_earlier_files(() => check_concurrent("scan blank.scan --save monday.stats", other))
 }
 
 test "a scan that takes the batch's name meanwhile isn't replaced" with scenarios {
-  with_saved_batch(() => check_concurrent("scan a b --save late", "sample late --dpi 5"))
+  with_earlier_files(() => {
+    check_concurrent("scan good.scan blank.scan --save late", "sample late --dpi 5")
+  })
 }
 
 test "two scans can save a new batch of the same name at once" with scenarios {
-  with_saved_batch(() => check_concurrent("scan a --save new", "scan b --save new"))
+  with_earlier_files(() => {
+    check_concurrent("scan good.scan --save new", "scan blank.scan --save new")
+  })
 }
 
 test "a check's stored statistics can be printed" with scenarios {
@@ -550,14 +566,19 @@ test "a bad layout or a stray --ink is refused, with no report and nothing saved
     ("--layout missing", "\"missing\": no such file or folder"),
     ("--ink 15", "--ink needs a layout, which --layout gives"),
   )
-  with_saved_batch(() => {
-    earlier = read_file_bytes("batch")
+  with_earlier_files(() => {
+    earlier = read_file_bytes("monday.stats")
     write_file("bad", "# Two fields\namount 78 33 96 45 10\nsignature 55 82 96 82 5\n")
     write_file("empty", "# No fields\n")
     refused = CommandResult { exit_code: 2, stderr: "checkscan: {message}\n" }
-    command = each("scan b", "scan b --save batch", "scan b --save new", "review batch")
+    command = each(
+      "scan blank.scan",
+      "scan blank.scan --save monday.stats",
+      "scan blank.scan --save new",
+      "review monday.stats",
+    )
     expect run_command("{command} {option}") == refused
-    expect read_file_bytes("batch") == earlier and read_file_bytes("new") is none
+    expect read_file_bytes("monday.stats") == earlier and read_file_bytes("new") is none
   })
 }
 
@@ -601,26 +622,9 @@ test "a batch from before layouts can be reviewed, with one or without" with sce
   })
 }
 
-fn gray_scan(gray: u8) -> List<u8> {
-  Scan { width: 32, height: 16, pixels: List.filled(512, gray) }.encode()
-}
-
-// monday.stats has good.scan, and again.txt has an earlier list.
-fn with_earlier_list(scene: fn()) {
-  with_tool(() => {
-    write_file("good.scan", gray_scan('x'))
-    write_file("dark.scan", gray_scan('#'))
-    write_file("junk.scan", "not a scan\n")
-    write_file("signed.layout", "signature 0 0 100 100 5\n")
-    write_file("again.txt", "yesterday.scan\n")
-    expect run_command("scan good.scan --save monday.stats").exit_code == 0
-    scene()
-  })
-}
-
 test "the unusable and rejected files are listed, to be scanned again" with scenarios {
   list = each("new.txt", "again.txt")
-  with_earlier_list(() => {
+  with_earlier_files(() => {
     stdout = """
       {default_heading}
       dark.scan: unusable
@@ -646,7 +650,7 @@ test "the unusable and rejected files are listed, to be scanned again" with scen
 }
 
 test "a list may be empty, and a review only writes one if it's asked to" with scenarios {
-  with_earlier_list(() => {
+  with_earlier_files(() => {
     passed = CommandResult {
       stdout: "{default_heading}\ngood.scan: usable\n1 usable, 0 unusable, 0 rejected\n",
     }
@@ -674,7 +678,7 @@ test "a file that can't be read is listed, even if that stops the save" with sce
     ("", ""),
     (" --save monday.stats", "checkscan: nothing was saved, since a file couldn't be read\n"),
   )
-  with_earlier_list(() => {
+  with_earlier_files(() => {
     stdout = """
       {default_heading}, ink 15
       fields: signature
@@ -693,7 +697,7 @@ test "a file that can't be read is listed, even if that stops the save" with sce
 
 test "if the list can't be written, the command says why and prints no report" with scenarios {
   command = each("scan dark.scan", "review monday.stats")
-  with_earlier_list(() => {
+  with_earlier_files(() => {
     stderr = "checkscan: \"nowhere/again.txt\": no such file or folder\n"
     expect run_command("{command} --rescan nowhere/again.txt")
       == CommandResult { exit_code: 2, stderr }
@@ -709,7 +713,7 @@ test "a command that's refused, or can't save its batch, leaves the list alone" 
     "review monday.stats --ink 15",
     "review junk.scan",
   )
-  with_earlier_list(() => {
+  with_earlier_files(() => {
     expect run_command("{command} --rescan {each("again.txt", "new.txt")}")
       is CommandResult { exit_code: 2, stdout: "", .. }
     expect read_file("again.txt") == "yesterday.scan\n" and read_file("new.txt") is none
@@ -720,7 +724,7 @@ test "a list never replaces a scan, even a damaged one" with scenarios {
   contents =
     each(gray_scan('x'), gray_scan('\n')[..100] + [], gray_scan('x') + ['\n'], concat(["CKS1"]))
   command = each("scan dark.scan --save new", "scan kept", "review monday.stats")
-  with_earlier_list(() => {
+  with_earlier_files(() => {
     write_file("kept", contents)
     stderr = "checkscan: \"kept\": it's a scan, so it won't be replaced\n"
     expect run_command("{command} --rescan kept") == CommandResult { exit_code: 2, stderr }
@@ -729,7 +733,7 @@ test "a list never replaces a scan, even a damaged one" with scenarios {
 }
 
 test "a list replaces any other file of plain text" with scenarios {
-  with_earlier_list(() => {
+  with_earlier_files(() => {
     list = each("junk.scan", "signed.layout")
     expect run_command("scan junk.scan --rescan {list}") == run_command("scan junk.scan")
     expect read_file(list) == "junk.scan\n"
@@ -738,7 +742,7 @@ test "a list replaces any other file of plain text" with scenarios {
 
 test "a list whose first name starts as a scan does is still replaced" with scenarios {
   name = each("CKS1", "CKS1-0001.scan")
-  with_earlier_list(() => {
+  with_earlier_files(() => {
     write_file(name, gray_scan('#'))
     expect run_command("scan {name} --rescan again.txt").exit_code == 1
     expect read_file("again.txt") == "{name}\n"
@@ -748,7 +752,7 @@ test "a list whose first name starts as a scan does is still replaced" with scen
 }
 
 test "plain text that starts as a scan does is only replaced if it could be a list" with scenarios {
-  with_earlier_list(() => {
+  with_earlier_files(() => {
     write_file("again.txt", "CKS1-0001.scan\n")
     stdout = """
       {default_heading}
@@ -775,12 +779,12 @@ test "whatever fails, the list is the old one or the new one" with scenarios {
   set_time_limit(120s)
   command = each("scan dark.scan junk.scan", "review monday.stats --dark 130")
   list = each("again.txt", "new.txt")
-  with_earlier_list(() => check_all_or_nothing("{command} --rescan {list}"))
+  with_earlier_files(() => check_all_or_nothing("{command} --rescan {list}"))
 }
 
 test "two commands can write the same list at once" with scenarios {
   list = each("again.txt", "new.txt")
-  with_earlier_list(() => {
+  with_earlier_files(() => {
     check_concurrent(
       "scan dark.scan --rescan {list}",
       "review monday.stats --dark 130 --rescan {list}",
@@ -789,7 +793,7 @@ test "two commands can write the same list at once" with scenarios {
 }
 
 test "a scan that takes the list's name meanwhile isn't replaced" with scenarios {
-  with_earlier_list(() => check_concurrent("scan dark.scan --rescan late", "sample late --dpi 5"))
+  with_earlier_files(() => check_concurrent("scan dark.scan --rescan late", "sample late --dpi 5"))
 }
 
 test "the list can't be the command's batch or layout, and nothing is written" with scenarios {
@@ -802,7 +806,7 @@ test "the list can't be the command's batch or layout, and nothing is written" w
     ("review monday.stats --layout signed.layout", "signed.layout", "layout"),
   )
   list = each("{name}", "./{name}")
-  with_earlier_list(() => {
+  with_earlier_files(() => {
     files = ["monday.stats", "new", "signed.layout"]
     earlier = files.map(file => read_file_bytes(file))
     stderr = "checkscan: \"{list}\": it's the {role}, so it can't be the list too\n"
@@ -840,7 +844,7 @@ test "a black band along one side is a streak once it's 24 pixels deep" with sce
 }
 
 test "a list never replaces another day's batch" with scenarios {
-  with_earlier_list(() => {
+  with_earlier_files(() => {
     scanned = run_command("scan dark.scan --save tuesday.stats --brief")
     stderr = "checkscan: \"tuesday.stats\": it isn't plain text, so it won't be replaced\n"
     expect run_command("review monday.stats --rescan tuesday.stats")
@@ -850,7 +854,7 @@ test "a list never replaces another day's batch" with scenarios {
 }
 
 test "a list never replaces a scan that has lost its first byte" with scenarios {
-  with_earlier_list(() => {
+  with_earlier_files(() => {
     cut = copy gray_scan('x')[1..]
     write_file("cut.scan", cut)
     stderr = "checkscan: \"cut.scan\": it isn't plain text, so it won't be replaced\n"
