@@ -16,3 +16,10 @@ pub fn draw_along(axis: Axis, lines: Int, length: Int, gray: fn(Int, Int) -> Int
     draw(lines, length, gray)
   }
 }
+
+// Draws a scan from a picture, which has a character for each tile. Its code is the tile's gray.
+pub fn scan_from(picture: [Str]) -> Scan {
+  (width, height) = (16 * picture[0].size, 16 * picture.size)
+  pixels = List.filled_by(width * height, at => picture[at / width / 16][at % width / 16])
+  Scan { width, height, pixels }
+}

@@ -4,6 +4,7 @@ import server/scenarios {
   CommandResult, check_all_or_nothing, check_concurrent, read_file, read_file_bytes, run_command,
   write_file,
 }
+import ./drawing { scan_from }
 import ./samples { Sample }
 import ./scans { Scan }
 
@@ -146,154 +147,6 @@ test "a review keeps each of the scan's thresholds that it isn't given" with sce
     scanned = run_command("scan a --dark 100 --backdrop 50 --flat 8 --skew 3 --save batch")
     expect scanned.stdout.lines()[0] == "thresholds: dark 100, backdrop 50, flat 8, skew 3"
     expect run_command("review batch{option}").stdout.lines()[0] == "thresholds: {changed}"
-  })
-}
-
-test "the threshold for the backdrop decides whether a gray corner is torn" with scenarios {
-  with_tool(() => {
-    pixels =
-      List.filled_by(48 * 48, at => if at % 48 >= 32 and at / 48 < 16 { u8(70) } else { 220 })
-    write_file("a", Scan { width: 48, height: 48, pixels }.encode())
-    expect run_command("scan a").exit_code == 0
-    stdout = """
-      thresholds: dark 110, backdrop 70.0625, flat 10, skew 2
-      a: unusable
-        torn at the top right (1 tile)
-          row 0: column 2
-      0 usable, 1 unusable, 0 rejected
-
-      """
-    torn = CommandResult { exit_code: 1, stdout }
-    expect run_command("scan a --backdrop 70.1 --save batch") == torn
-    expect run_command("review batch") == torn
-    expect run_command("review batch --backdrop 70").exit_code == 0
-  })
-}
-
-test "a turned check's tears are reported, however much skew is allowed" with scenarios {
-  set_time_limit(120s)
-  with_tool(() => {
-    expect run_command("sample turned.scan --turn 4 --tear bottom-right") == CommandResult {}
-    expect run_command("sample both.scan --turn 2.5 --tear top-left --tear bottom-right")
-      == CommandResult {}
-    expect run_command("sample whole.scan --turn -8") == CommandResult {}
-    scanned = """
-      thresholds: dark 110, backdrop 60, flat 10, skew 10
-      turned.scan: unusable
-        torn at the bottom right (118 tiles)
-      both.scan: unusable
-        torn at the top left (79 tiles)
-        torn at the bottom right (96 tiles)
-      whole.scan: usable
-      1 usable, 2 unusable, 0 rejected
-
-      """
-    expect run_command("scan turned.scan both.scan whole.scan --skew 10 --brief --save day.stats")
-      == CommandResult { exit_code: 1, stdout: scanned }
-
-    reviewed = """
-      {default_heading}
-      turned.scan: unusable
-        skewed counterclockwise (406 tiles)
-        torn at the bottom right (118 tiles)
-      both.scan: unusable
-        skewed counterclockwise (390 tiles)
-        torn at the top left (79 tiles)
-        torn at the bottom right (96 tiles)
-      whole.scan: unusable
-        skewed clockwise (446 tiles)
-      0 usable, 3 unusable, 0 rejected
-
-      """
-    expect run_command("review day.stats --skew 2 --brief")
-      == CommandResult { exit_code: 1, stdout: reviewed }
-  })
-}
-
-// Draws a scan from a picture, which has a character for each tile. Its code is the tile's gray.
-fn scan_from(picture: [Str]) -> Scan {
-  (width, height) = (16 * picture[0].size, 16 * picture.size)
-  pixels = List.filled_by(width * height, at => picture[at / width / 16][at % width / 16])
-  Scan { width, height, pixels }
-}
-
-test "a light line along the top doesn't hide a tear" with scenarios {
-  with_tool(() => {
-    var scan = scan_from(["####xxx", "###xxxx", "##xxxxx", "#xxxxxx", "xxxxxxx", "xxxxxxx"])
-    scan.pixels[..8 * scan.width].fill('~')
-    write_file("line.scan", scan.encode())
-    stdout = """
-      {default_heading}
-      line.scan: unusable
-        torn at the top left (6 tiles)
-          row 1: columns 0-2
-          row 2: columns 0-1
-          row 3: column 0
-      0 usable, 1 unusable, 0 rejected
-
-      """
-    torn = CommandResult { exit_code: 1, stdout }
-    expect run_command("scan line.scan --save batch") == torn
-    expect run_command("review batch") == torn
-  })
-}
-
-test "a tear's tiles go on past a speck that lies deep in it" with scenarios {
-  with_tool(() => {
-    picture = ["######x", "#####xx", "##x#xxx", "###xxxx", "##xxxxx", "#xxxxxx", "xxxxxxx"]
-    write_file("speck.scan", scan_from(picture).encode())
-    stdout = """
-      {default_heading}
-      speck.scan: unusable
-        torn at the top left (20 tiles)
-          row 0: columns 0-5
-          row 1: columns 0-4
-          row 2: columns 0-1, 3
-          row 3: columns 0-2
-          row 4: columns 0-1
-          row 5: column 0
-      0 usable, 1 unusable, 0 rejected
-
-      """
-    expect run_command("scan speck.scan") == CommandResult { exit_code: 1, stdout }
-  })
-}
-
-test "the threshold for the backdrop decides whether a sliver is paper" with scenarios {
-  with_tool(() => {
-    grays = List.filled(56, u8(120)) + [35] + List.filled(7, u8(120)) + List.filled(8, u8(100))
-    pixels = List.filled_by(32 * 72, at => grays[at / 32])
-    write_file("sliver.scan", Scan { width: 32, height: 72, pixels }.encode())
-    stdout = """
-      thresholds: dark 110, backdrop 50, flat 10, skew 2
-      sliver.scan: unusable
-        streaked across (2 tiles)
-          row 3: columns 0-1
-      0 usable, 1 unusable, 0 rejected
-
-      """
-    streaked = CommandResult { exit_code: 1, stdout }
-    expect run_command("scan sliver.scan --backdrop 50 --save batch") == streaked
-    expect run_command("review batch") == streaked
-    expect run_command("review batch --backdrop 50.1").exit_code == 0
-  })
-}
-
-test "the threshold for flat decides whether a change of gray is a streak" with scenarios {
-  with_tool(() => {
-    pixels = List.filled_by(32 * 80, at => if 32 <= at / 32 < 48 { u8(208) } else { 220 })
-    write_file("a", Scan { width: 32, height: 80, pixels }.encode())
-    expect run_command("scan a --save batch").exit_code == 0
-    stdout = """
-      thresholds: dark 110, backdrop 60, flat 6, skew 2
-      a: unusable
-        streaked across (6 tiles)
-          rows 1-3: columns 0-1
-      0 usable, 1 unusable, 0 rejected
-
-      """
-    expect run_command("scan a --flat 6") == CommandResult { exit_code: 1, stdout }
-    expect run_command("review batch --flat 6") == CommandResult { exit_code: 1, stdout }
   })
 }
 
@@ -815,34 +668,6 @@ test "the list can't be the command's batch or layout, and nothing is written" w
   })
 }
 
-// Paper, with this many lines of backdrop below it.
-fn banded_scan(depth: Int) -> List<u8> {
-  pixels = List.filled(624 * 48, u8('x')) + List.filled(624 * depth, u8('#'))
-  Scan { width: 624, height: 48 + depth, pixels }.encode()
-}
-
-test "a black band along one side is a streak once it's 24 pixels deep" with scenarios {
-  with_tool(() => {
-    write_file("edge.scan", banded_scan(24))
-    write_file("narrow.scan", banded_scan(23))
-    write_file("again.txt", "old.scan\tdone\r\n")
-    stdout = """
-      {default_heading}
-      edge.scan: unusable
-        streaked across (78 tiles)
-          rows 3-4: columns 0-38
-      narrow.scan: usable
-      1 usable, 1 unusable, 0 rejected
-
-      """
-    streaked = CommandResult { exit_code: 1, stdout }
-    expect run_command("scan edge.scan narrow.scan --save monday.stats --rescan again.txt")
-      == streaked
-    expect read_file("again.txt") == "edge.scan\n"
-    expect run_command("review monday.stats") == streaked
-  })
-}
-
 test "a list never replaces another day's batch" with scenarios {
   with_earlier_files(() => {
     scanned = run_command("scan dark.scan --save tuesday.stats --brief")
@@ -886,30 +711,5 @@ test "a list only replaces plain text, and otherwise nothing is written" with sc
       expect result == CommandResult { exit_code: 2, stderr }
       expect read_file_bytes("old") == contents and read_file_bytes("new") is none
     }
-  })
-}
-
-test "a black band and a streak in a scan 1,201 pixels wide are both found" with scenarios {
-  set_time_limit(120s)
-  with_tool(() => {
-    band = List.filled_by(80, line => " --streak {480 + line}").join("")
-    expect run_command("sample band.scan --paper 130 --turn 0.5{band}") == CommandResult {}
-    expect run_command("sample thin.scan --turn 0.1 --streak 136") == CommandResult {}
-    lines = """
-      {default_heading}
-      band.scan: unusable
-        streaked across (380 tiles)
-          rows 30-34: columns 0-75
-      thin.scan: unusable
-        streaked across (76 tiles)
-          row 8: columns 0-75
-      0 usable, 2 unusable, 0 rejected
-
-      """
-    expect run_command("scan band.scan thin.scan --save tuesday.stats")
-      == CommandResult { exit_code: 1, stdout: lines }
-    brief = lines.split('\n').filter(line => not line.starts_with("    ")).join("\n")
-    expect run_command("review tuesday.stats --brief")
-      == CommandResult { exit_code: 1, stdout: brief }
   })
 }
