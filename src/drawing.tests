@@ -23,3 +23,16 @@ pub fn scan_from(picture: [Str]) -> Scan {
   pixels = List.filled_by(width * height, at => picture[at / width / 16][at % width / 16])
   Scan { width, height, pixels }
 }
+
+// It has a dark cross, a faint one, a dark tile and a printed line.
+pub fn small_scan() -> List<u8> {
+  pixels = List.filled_by(100 * 80, at => {
+    match (at % 100, at / 100) {
+      (23..=24, 18..=29) | (18..=29, 23..=24) | (64..=79, 16..=31) | (16..=63, 55..=56) => u8('#')
+      (39..=40, 18..=29) | (34..=45, 23..=24) => 'F'
+      else => 'x'
+    }
+  })
+
+  Scan { width: 100, height: 80, pixels }.encode()
+}

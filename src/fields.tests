@@ -1,12 +1,21 @@
 import random
+import server/scenarios { CommandResult, run_command, write_file }
+import ./drawing { scan_from, small_scan }
 import ./examining { judge_check }
 import ./layouts
+import ./main { default_heading, with_tool }
 import ./samples { Sample }
 import ./scans { Scan }
 import ./statistics { MeasuredCheck, Statistics }
 import ./verdicts
 
-const personal = "amount 78 33 96 45 10\nsignature 55 71 96 82 5\ncode-line 9 86 72 95 20"
+const personal_layout = """
+  # NAME LEFT TOP RIGHT BOTTOM LEAST
+  amount 78 33 96 45 10
+  signature 55 71 96 82 5
+  code-line 9 86 72 95 20
+
+  """
 
 // `.` is paper, `x` is writing and `-` is a printed line. `d` is dark and flat, and `X` is writing
 // that's dark.
@@ -31,7 +40,7 @@ fn judge_picture(picture: [Str], layout: Str) -> List<Finding> {
 }
 
 fn field_flaws(scan: Scan) -> List<Flaw> {
-  judge_fields(statistics.measure(scan), personal).map(finding => finding.flaw)
+  judge_fields(statistics.measure(scan), personal_layout).map(finding => finding.flaw)
 }
 
 fn finding_at(flaw: Flaw, places: [(Int, Int)]) -> Finding {
@@ -273,4 +282,95 @@ test "a scan that's too small to show its turn still has its fields judged" {
   tiles = means.map(mean => Statistics { mean, spread: 30.0, direction: 10.0 })
   expect judge_fields(MeasuredCheck { grid, tiles }, "memo 34 34 66 66 1")
     == [finding_at(:blank("memo"), [(1, 1)])]
+}
+
+test "an upside-down check is held back, and a review uses the stored layout" with scenarios {
+  set_time_limit(120s)
+  with_tool(() => {
+    expect run_command("sample good.scan") == CommandResult {}
+    expect run_command("sample flipped.scan --turn 180") == CommandResult {}
+    expect run_command("sample turned.scan --turn 15") == CommandResult {}
+    write_file("personal.layout", personal_layout)
+    lines = """
+      thresholds: dark 110, backdrop 60, flat 10, skew 20, ink 15
+      fields: amount, signature, code-line
+      good.scan: usable
+      flipped.scan: unusable
+        upside down (317 tiles)
+          rows 2-4: columns 21-67
+          rows 6-9: columns 3-33
+          rows 19-22: columns 3-15
+      turned.scan: usable
+      2 usable, 1 unusable, 0 rejected
+
+      """
+    brief = lines.split('\n').filter(line => not line.starts_with("    ")).join("\n")
+    options = "--layout personal.layout --skew 20 --save monday.stats --brief"
+    expect run_command("scan good.scan flipped.scan turned.scan {options}")
+      == CommandResult { exit_code: 1, stdout: brief }
+
+    write_file("personal.layout", "memo 10 72 44 82 50\n")
+    expect run_command("review monday.stats") == CommandResult { exit_code: 1, stdout: lines }
+  })
+}
+
+test "blank and obscured fields are reported, and a review can try another layout" with scenarios {
+  with_tool(() => {
+    write_file("small.scan", small_scan())
+    write_file("dark.scan", scan_from(["#"]).encode())
+    write_file(
+      "small.layout",
+      "payee 8 30 72 50 50\r\n\r\namount\t72 20 100 40 0\r\nsignature 10 60 70 80 1\r\n"
+        + "memo 0 80 100 100 0\r\ntiny 0 0 5 5 0\r\n",
+    )
+    scanned = """
+      {default_heading}, ink 15
+      fields: payee, amount, signature, memo, tiny
+      small.scan: unusable
+        amount is obscured (1 tile)
+          row 1: column 4
+        signature is blank (3 tiles)
+          row 3: columns 1-3
+        tiny is blank (0 tiles)
+      dark.scan: unusable
+        too dark (1 tile)
+          row 0: column 0
+      0 usable, 2 unusable, 0 rejected
+
+      """
+    expect run_command("scan small.scan dark.scan --layout small.layout --save small.stats")
+      == CommandResult { exit_code: 1, stdout: scanned }
+
+    write_file("payee.layout", "payee 8 30 72 50 50\n")
+    reviewed = """
+      {default_heading}, ink 20.296875
+      fields: payee
+      small.scan: unusable
+        payee is blank (4 tiles)
+          row 1: columns 0-3
+      dark.scan: unusable
+        too dark (1 tile)
+          row 0: column 0
+      0 usable, 2 unusable, 0 rejected
+
+      """
+    expect run_command("review small.stats --layout payee.layout --ink 20.3")
+      == CommandResult { exit_code: 1, stdout: reviewed }
+  })
+}
+
+test "the fields' findings follow the others, and --skew has no say in them" with scenarios {
+  with_tool(() => {
+    sample = Sample { turn: 6.0, streak: [150], tear: [:top_left], dpi: 100 }
+    write_file("a", sample.draw().encode())
+    write_file("layout", "corner 0 0 10 20 0\nmargin 40 4 60 16 100")
+    skew = each("0.125", "5", "44")
+    without = run_command("scan a --skew {skew} --brief").stdout.lines()
+    expect without.any(line => line.starts_with("  torn"))
+    with_layout =
+      run_command("scan a --skew {skew} --brief --layout layout --ink 40").stdout.lines()
+    expect with_layout[2..with_layout.size - 1]
+      == without[1..without.size - 1]
+        + ["  corner is obscured (6 tiles)", "  margin is blank (16 tiles)"]
+  })
 }
