@@ -1,6 +1,7 @@
 #!/bin/sh
 # Scans and reviews a batch of 10,000 files on real cores, whose order the proofs take on trust.
 set -eu
+. "$(dirname "$0")/helpers.sh"
 
 echo 'thresholds: dark 110, backdrop 60, flat 10, skew 2' > expected
 for number in $(seq 10000); do
@@ -16,22 +17,16 @@ done >> expected
 echo '8900 usable, 1000 unusable, 100 rejected' >> expected
 seq -f '%g.scan' 10000 | grep -E '(3|77)\.scan' > expected_list
 
-code=0
-"$PROGRAM" scan $(seq -f '%g.scan' 10000) --brief --save batch.stats > scanned || code=$?
-[ "$code" = 2 ]
-diff expected scanned
+expect_exit 2 scan $(seq -f '%g.scan' 10000) --brief --save batch.stats
+diff expected out
 
-code=0
-"$PROGRAM" review batch.stats --brief > reviewed || code=$?
-[ "$code" = 2 ]
-diff expected reviewed
+expect_exit 2 review batch.stats --brief
+diff expected out
 
 # The list leaves the report as it was.
 for command in "scan $(seq -f '%g.scan' 10000)" 'review batch.stats'; do
   echo yesterday.scan > list
-  code=0
-  "$PROGRAM" $command --brief --rescan list > listed || code=$?
-  [ "$code" = 2 ]
-  diff expected listed
+  expect_exit 2 $command --brief --rescan list
+  diff expected out
   diff expected_list list
 done

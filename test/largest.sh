@@ -1,6 +1,7 @@
 #!/bin/sh
 # Scans and reviews the largest image that the format holds. The file is sparse, so it's all black.
 set -eu
+. "$(dirname "$0")/helpers.sh"
 
 printf 'CKS1\377\377\377\377' > huge.scan
 truncate -s $((8 + 65535 * 65535)) huge.scan
@@ -13,12 +14,8 @@ huge.scan: unusable
 0 usable, 1 unusable, 0 rejected
 END
 
-code=0
-"$PROGRAM" scan huge.scan --save huge.stats > scanned || code=$?
-[ "$code" = 1 ]
-diff expected scanned
+expect_exit 1 scan huge.scan --save huge.stats
+diff expected out
 
-code=0
-"$PROGRAM" review huge.stats > reviewed || code=$?
-[ "$code" = 1 ]
-diff expected reviewed
+expect_exit 1 review huge.stats
+diff expected out

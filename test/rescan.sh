@@ -1,14 +1,7 @@
 #!/bin/sh
 # Tries --rescan with real links, pipes and odd names.
 set -eu
-
-expect_exit() {
-  expected_code=$1
-  shift
-  code=0
-  "$PROGRAM" "$@" > out 2> err || code=$?
-  [ "$code" = "$expected_code" ] || { echo "$*: exit code $code: $(cat err)"; exit 1; }
-}
+. "$(dirname "$0")/helpers.sh"
 
 expect_refusal() {
   reason=$1
