@@ -57,9 +57,8 @@ None.
 ### Files
 - Scans have to be ordinary files, and not pipes.
 - A rejected file doesn't stop the others from being examined. It's stored with the batch, and a review reports it again.
-- If a file can't be read at all, the report is printed and any list is written, but no batch is saved.
 - If the batch can't be saved, the command fails and prints no report.
 - The names that `--save` and `--rescan` give are checked before the scans are read, and again as each file is written. `--rescan` knows the command's batch and layout by any spelling or link, even if the batch is still to be made.
-- To `--rescan`, a scan is any file that starts with `CKS1`, even a damaged one. The exception is one that could be a list and whose header disagrees with its length, since a list's first name may start that way.
+- `--rescan` calls a file that starts with `CKS1` a scan when it refuses it, even if it's damaged. A list that it may replace can have lines that end in CR LF.
 - The control characters that plain text can't have are U+0000 to U+001F and U+007F to U+009F, apart from tabs, carriage returns and line feeds.
 - `tiles` takes a check's name as it was given to `scan`.
