@@ -60,6 +60,8 @@ pub proof fn skew_has_no_say_in_tears(check: MeasuredCheck, first: Criteria, sec
     and findings.tears_in(found) == findings.tears_in(others)
 
   skew_only_changes_edges(check, first.thresholds, second.thresholds)
+  fields_add_no_tears(check, first)
+  fields_add_no_tears(check, second)
 }
 
 pub proof fn a_layout_only_adds_findings(
@@ -81,12 +83,31 @@ pub proof fn skew_has_no_say_in_fields(check: MeasuredCheck, first: Criteria, se
     and findings.about_fields(found) == findings.about_fields(others)
 
   skew_only_changes_edges(check, first.thresholds, second.thresholds)
+  only_the_layout_finds_fields(check, first)
+  only_the_layout_finds_fields(check, second)
 }
 
 proof fn skew_only_changes_edges(check: MeasuredCheck, first: Thresholds, second: Thresholds) {
   require Thresholds { ..first, skew: second.skew } == second
 
   claim judge_check(check, first).without_skew() == judge_check(check, second).without_skew()
+}
+
+proof fn fields_add_no_tears(check: MeasuredCheck, criteria: Criteria) {
+  spec judged = judge_check(check, criteria.thresholds)
+  claim examine(check, criteria) is :examined(found)
+    and findings.tears_in(found) == findings.tears_in(judged.findings())
+}
+
+proof fn only_the_layout_finds_fields(check: MeasuredCheck, criteria: Criteria) {
+  spec judged = judge_check(check, criteria.thresholds)
+  claim examine(check, criteria) is :examined(found)
+    and findings.about_fields(found)
+      == if criteria.field_rules is some(rules) {
+        judged.field_findings(rules.layout, verdicts.find_writing(check, rules.ink))
+      } else {
+        []
+      }
 }
 
 // Neither being too dark nor seeming upside down lets a blank or obscured field through.
